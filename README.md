@@ -1,0 +1,3 @@
+# electrons
+
+A Stet package that stores arrangements of electrons in orbitals as bits.
