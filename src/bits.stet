@@ -1,0 +1,67 @@
+// The electrons of one spin as the bits of a word, and the masks that work on them.
+
+part proofs/bits
+
+pub const max_orbitals = 64
+
+pub type Orbital = Int where 0 <= it < max_orbitals
+
+// A number of orbitals, or of electrons of one spin.
+pub type Count = Int where 0 <= it <= max_orbitals
+
+// A set of orbitals, in which orbital 0 is the lowest bit.
+pub type Word = u64
+
+pub inline fn only(orbital: Orbital) -> Word { u64(1) << orbital }
+
+pub inline fn has(word: Word, orbital: Orbital) -> Bool {
+  claim result == has_bit(word, orbital)
+
+  word & only(orbital) != 0
+}
+
+pub inline fn below(end: Count) -> Word {
+  claim every orbital in 0..64 { has_bit(result, orbital) == (orbital < end) } by bits
+
+  if end == max_orbitals { u64.max_value() } else { only(end) - 1 }
+}
+
+// Neither end is included, and they may come in either order.
+pub inline fn between(a: Orbital, b: Orbital) -> Word {
+  claim every orbital in 0..64 { has_bit(result, orbital) == is_between(orbital, a, b) } by bits
+
+  (below(a) ^ below(b)) & ~(only(a) | only(b))
+}
+
+// Whether there's an electron in `from` that can go to `to`, or stay if they're the same.
+pub inline fn can_move(word: Word, from: Orbital, to: Orbital) -> Bool {
+  has(word, from) and (from == to or not has(word, to))
+}
+
+pub inline fn moved(word: Word, from: Orbital, to: Orbital) -> Word {
+  claim every orbital in 0..64 {
+    has_bit(result, orbital) == (has_bit(word, orbital) != ((orbital == from) != (orbital == to)))
+  } by bits
+
+  claim if can_move(word, from, to) { result.count_ones() == word.count_ones() } by {
+    moving_keeps_the_count(word, from, to)
+  }
+
+  word ^ only(from) ^ only(to)
+}
+
+// Whether an electron passes an odd number of others on its way between two orbitals.
+pub inline fn passes_odd(word: Word, from: Orbital, to: Orbital) -> Bool {
+  (word & between(from, to)).count_ones() & 1 == 1
+}
+
+// Visits a word's orbitals, from the lowest up.
+pub inline fn each_orbital(word: Word, visit: fn(Orbital)) {
+  var remaining = word
+  while remaining != 0 {
+    visit(remaining.trailing_zeros())
+    remaining &= remaining - 1
+  }
+}
+
+pub spec fn is_between(orbital: Int, a: Int, b: Int) -> Bool { a < orbital < b or b < orbital < a }

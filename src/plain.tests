@@ -1,0 +1,56 @@
+// The plain version that the tests compare the package with. It keeps the occupied slots in a
+// sorted list, and takes electrons out and puts them in one at a time, as a textbook's annihilation
+// and creation operators do. It uses the package's types, and none of its functions.
+import ./moves { Arrangement, Hop, Move, Outcome }
+
+pub fn up(from: Int, to: Int) -> Hop { Hop { spin: :up, from, to } }
+pub fn down(from: Int, to: Int) -> Hop { Hop { spin: :down, from, to } }
+
+// The up slots are 0 to 63, and the down slots are 64 to 127.
+pub fn slots_of(arrangement: Arrangement) -> List<Int> {
+  var slots = List<Int>()
+  for (first, word) in [(0, arrangement.up), (64, arrangement.down)] {
+    for orbital in 0..word.bit_width() {
+      if (word >> orbital) % 2 == 1 { slots.push(first + orbital) }
+    }
+  }
+
+  slots
+}
+
+pub fn arrangement_of(slots: [Int]) -> Arrangement {
+  var words = [u64(0); 2]
+  for slot in slots { words[slot / 64] += u64(1) << (slot % 64) }
+  Arrangement { up: words[0], down: words[1] }
+}
+
+pub fn hops_of(move: Move) -> List<Hop> {
+  match move {
+    :single(hop) => [hop]
+    :double(first, second) => [first, second]
+  }
+}
+
+pub fn after(start: Arrangement, move: Move) -> Outcome? {
+  var slots = slots_of(start), swaps = 0
+  hops = hops_of(move)
+  for hop in hops {
+    at = try slots.find(first_slot(hop) + hop.from)
+    _ = slots.remove(at)
+    swaps += at
+  }
+
+  for hop in reverse hops {
+    slot = first_slot(hop) + hop.to
+    if slots.has(slot) or (hop.from != hop.to and slots_of(start).has(slot)) { return none }
+    at = slots.count(other => other < slot)
+    slots.insert(at, slot)
+    swaps += at
+  }
+
+  Outcome { arrangement: arrangement_of(slots), sign: if swaps % 2 == 0 { :plus } else { :minus } }
+}
+
+fn first_slot(hop: Hop) -> Int {
+  if hop.spin is :up { 0 } else { 64 }
+}

@@ -1,0 +1,71 @@
+part of bits
+
+proof fn flipping_changes_the_count(word: Word, orbital: Orbital) {
+  claim (word ^ only(orbital)).count_ones()
+    == word.count_ones() + if has(word, orbital) { -1 } else { 1 } by bits
+}
+
+proof fn moving_keeps_the_count(word: Word, from: Orbital, to: Orbital) {
+  require can_move(word, from, to)
+  claim (word ^ only(from) ^ only(to)).count_ones() == word.count_ones()
+
+  flipping_changes_the_count(word, from)
+  flipping_changes_the_count(word ^ only(from), to)
+  prove not has(word ^ only(from), to) by bits
+}
+
+proof fn ones_are_counted(word: Word, end: Count) {
+  claim (word & below(end)).count_ones() == range_list(0, end).count(at => has_bit(word, at))
+
+  if end > 0 {
+    ones_are_counted(word, end - 1)
+    prove (word & below(end)).count_ones()
+      == (word & below(end - 1)).count_ones() + Int(has_bit(word, end - 1)) by bits
+  } else {
+    prove (word & below(0)).count_ones() == 0 by bits
+  }
+}
+
+pub proof fn passing_counts_the_occupied(word: Word, from: Orbital, to: Orbital) {
+  claim passes_odd(word, from, to)
+    == (range_list(0, 64).count(at => has_bit(word, at) and is_between(at, from, to)) % 2 == 1)
+
+  passed = word & between(from, to)
+  prove every at in 0..64 {
+    has_bit(passed, at) == (has_bit(word, at) and is_between(at, from, to))
+  } by bits
+
+  ones_are_counted(passed, 64)
+  prove passed & below(64) == passed by bits
+  count_same(
+    range_list(0, 64),
+    at => has_bit(passed, at),
+    at => has_bit(word, at) and is_between(at, from, to),
+  )
+}
+
+pub proof fn passing_has_no_direction(word: Word, a: Orbital, b: Orbital) {
+  claim passes_odd(word, a, b) == passes_odd(word, b, a)
+
+  prove between(a, b) == between(b, a) by bits
+}
+
+proof fn flipping_changes_the_parity(word: Word, orbital: Orbital, mask: Word) {
+  claim (((word ^ only(orbital)) & mask).count_ones() & 1 == 1)
+    == (((word & mask).count_ones() & 1 == 1) != has_bit(mask, orbital)) by bits
+}
+
+// One hop flips the sign of another, from `a` to `b`, if just one of its ends is between those two.
+pub proof fn crossing_flips_the_sign(
+  word: Word,
+  from: Orbital,
+  to: Orbital,
+  a: Orbital,
+  b: Orbital,
+) {
+  claim passes_odd(moved(word, from, to), a, b)
+    == (passes_odd(word, a, b) != (is_between(from, a, b) != is_between(to, a, b)))
+
+  flipping_changes_the_parity(word, from, between(a, b))
+  flipping_changes_the_parity(word ^ only(from), to, between(a, b))
+}
