@@ -4,6 +4,9 @@ pub module
 
 import ./src/bits
 import ./src/moves
+import ./src/symmetry
+
+pub type Count = bits.Count
 
 pub type Orbital = bits.Orbital
 pub type Spin = moves.Spin
@@ -12,3 +15,6 @@ pub type Hop = moves.Hop
 pub type Move = moves.Move
 pub type Sign = moves.Sign
 pub type Outcome = moves.Outcome
+pub type Label = symmetry.Label
+pub type Orbitals = symmetry.Orbitals
+pub type TooManyOrbitals = symmetry.TooManyOrbitals

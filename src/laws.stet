@@ -1,6 +1,7 @@
 // The package's rules that compare several calls. This file is only here for its proofs.
 import ./bits
 import ./moves { Arrangement, Hop, Move }
+import ./symmetry { Label, Orbitals }
 
 pub proof fn a_move_keeps_the_electron_counts(start: Arrangement, move: Move) {
   claim if start.after(move) is some(end) {
@@ -37,6 +38,43 @@ pub proof fn the_reverse_undoes_a_move(start: Arrangement, move: Move) {
       prove there.arrangement.allows(second.reversed())
     }
   }
+}
+
+pub proof fn the_filter_drops_a_single_just_if_it_changes_the_label(
+  orbitals: Orbitals,
+  start: Arrangement,
+  hop: Hop,
+) {
+  claim if start.after(:single(hop)) is some(end) and hop.to < orbitals.size {
+    has_bit(orbitals.destinations(hop.from, 0), hop.to)
+      == (orbitals.total_label(end.arrangement) == orbitals.total_label(start))
+  }
+
+  symmetry.hopping_changes_the_label(orbitals, start, hop)
+  changes_cancel(orbitals.total_label(start), 0, orbitals.label(hop.from), orbitals.label(hop.to))
+}
+
+pub proof fn the_filter_drops_a_double_just_if_it_changes_the_label(
+  orbitals: Orbitals,
+  start: Arrangement,
+  first: Hop,
+  second: Hop,
+) {
+  claim if start.after(:double(first, second)) is some(end) and second.to < orbitals.size {
+    has_bit(orbitals.destinations(second.from, orbitals.change_of(first)), second.to)
+      == (orbitals.total_label(end.arrangement) == orbitals.total_label(start))
+  }
+
+  middle = start.after_hop(first).arrangement
+  symmetry.hopping_changes_the_label(orbitals, start, first)
+  symmetry.hopping_changes_the_label(orbitals, middle, second)
+  (from, to) = (orbitals.label(second.from), orbitals.label(second.to))
+  changes_cancel(orbitals.total_label(start), orbitals.change_of(first), from, to)
+}
+
+proof fn changes_cancel(label: Label, change: Label, from: Label, to: Label) {
+  claim (label ^ (from ^ to) == label) == (to == from) by bits
+  claim ((label ^ change) ^ (from ^ to) == label) == (to == from ^ change) by bits
 }
 
 proof fn the_reverse_undoes_a_hop(start: Arrangement, hop: Hop) {

@@ -54,3 +54,9 @@ pub fn after(start: Arrangement, move: Move) -> Outcome? {
 fn first_slot(hop: Hop) -> Int {
   if hop.spin is :up { 0 } else { 64 }
 }
+
+pub fn label_of(labels: [u8], arrangement: Arrangement) -> u8 {
+  var label: u8 = 0
+  for slot in slots_of(arrangement) { label ^= labels[slot % 64] }
+  label
+}
