@@ -26,6 +26,8 @@ pub inline fn below(end: Count) -> Word {
   if end == max_orbitals { u64.max_value() } else { only(end) - 1 }
 }
 
+pub inline fn above(orbital: Orbital) -> Word { ~u64(1) <<% orbital }
+
 // Neither end is included, and they may come in either order.
 pub inline fn between(a: Orbital, b: Orbital) -> Word {
   claim every orbital in 0..64 { has_bit(result, orbital) == is_between(orbital, a, b) } by bits
@@ -56,7 +58,7 @@ pub inline fn passes_odd(word: Word, from: Orbital, to: Orbital) -> Bool {
 }
 
 // Visits a word's orbitals, from the lowest up.
-pub inline fn each_orbital(word: Word, visit: fn(Orbital)) {
+pub inline fn each_orbital<E>(word: Word, visit: fn(Orbital) fails E) fails E {
   var remaining = word
   while remaining != 0 {
     visit(remaining.trailing_zeros())

@@ -60,3 +60,26 @@ pub fn label_of(labels: [u8], arrangement: Arrangement) -> u8 {
   for slot in slots_of(arrangement) { label ^= labels[slot % 64] }
   label
 }
+
+// Every move of one or two electrons, with no regard to symmetry.
+pub fn moves_from(orbital_count: Int, start: Arrangement) -> List<(Move, Outcome)> {
+  var hops = List<Hop>(), candidates = List<Move>()
+  slots = slots_of(start)
+  for slot in slots {
+    for to in 0..orbital_count {
+      hop = if slot < 64 { up(slot, to) } else { down(slot - 64, to) }
+      if not slots.has(first_slot(hop) + to) { hops.push(hop) }
+    }
+  }
+
+  for at, first in hops {
+    candidates.push(:single(first))
+    for second in hops[at + 1..] {
+      if first.spin != second.spin or first.to < second.to {
+        candidates.push(:double(first, second))
+      }
+    }
+  }
+
+  candidates.filter_map(move => after(start, move).map(outcome => (move, outcome)))
+}

@@ -1,9 +1,9 @@
 // The orbitals that electrons can be in, and their symmetry labels.
 import masks
 import ./bits { Count, Orbital, Word, max_orbitals }
-import ./moves { Arrangement, Hop }
+import ./moves { Arrangement, Hop, Move, Outcome, Spin }
 
-part proofs/symmetry
+part generating, proofs/symmetry
 
 // Labels combine by XOR, so 0 is the totally symmetric one.
 pub type Label = u8

@@ -18,3 +18,61 @@ test "there can be from 0 to 64 orbitals" {
 test "the label is the plain version's" (labels: [Label; 64], arrangement: Arrangement) {
   expect Orbitals.labeled(labels).label_of(arrangement) == plain.label_of(labels, arrangement)
 }
+
+fn moves_from(orbitals: Orbitals, start: Arrangement) -> List<(Move, Outcome)> {
+  var found = List<(Move, Outcome)>()
+  orbitals.each_move(start, (move, outcome) => found.push((move, outcome)))
+  found
+}
+
+fn expect_plain_moves(labels: [Label], start: Arrangement) {
+  found = moves_from(Orbitals.labeled(labels), start)
+  expected = plain.moves_from(labels.size, start).filter(((_, outcome)) => {
+    plain.label_of(labels, outcome.arrangement) == plain.label_of(labels, start)
+  })
+
+  expect Set.of(found) == Set.of(expected)
+  expect Set.of(found.map(((_, outcome)) => outcome.arrangement)).size == found.size
+}
+
+test "each arrangement of 5 orbitals has just the moves that keep its label" {
+  labels: [Label; 5] = each([0, 0, 0, 0, 0], [0, 1, 2, 3, 1], [255, 128, 127, 0, 128])
+  up = each(0..32)
+  for down in 0..32 {
+    expect_plain_moves(labels, Arrangement { up: u64(up), down: u64(down) })
+  }
+}
+
+test "the moves are the plain version's, whatever the labels" (
+  labels: [Label; 8],
+  up: u8,
+  down: u8,
+) {
+  // With just four labels, many moves pass the filter.
+  expect_plain_moves(labels.map(label => label & 0x81), Arrangement { up, down })
+}
+
+test "moves reach both ends of the word" {
+  start = Arrangement { up: (1 << 63) | (1 << 31), down: 1 }
+  expect_plain_moves(List.filled_by(64, orbital => Label(orbital % 7)), start)
+}
+
+test "half of 64 orbitals have as many moves as there are ways to choose them" {
+  var count = 0
+  start = Arrangement { up: 0xffff_ffff, down: 0xaaaa_aaaa_aaaa_aaaa }
+  Orbitals.unlabeled(64).each_move(start, (_, _) => { count += 1 })
+  (hops, pairs) = (32 * 32, 32 * 31 / 2)
+  expect count == 2 * hops + 2 * pairs * pairs + hops * hops
+}
+
+data Enough {}
+
+test "each_move stops at its closure's first failure" {
+  var count = 0
+  expect Orbitals.unlabeled(4).each_move(Arrangement { up: 3, down: 3 }, (_, _) => {
+    count += 1
+    if count == 2 { fail Enough {} }
+  }) fails Enough {}
+
+  expect count == 2
+}
