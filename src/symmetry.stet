@@ -61,6 +61,13 @@ pub fn Orbitals.label_of(self, arrangement: Arrangement) -> Label {
   @label_of_word(arrangement.up) ^ @label_of_word(arrangement.down)
 }
 
+// A power of two that's above every label, and so above any XOR of them.
+internal fn Orbitals.label_limit(self) -> Size {
+  var used: Label = 0
+  for label in @labels { used |= label }
+  1 << used.bit_width()
+}
+
 internal inline fn Orbitals.label(self, orbital: Orbital) -> Label { @labels[orbital] }
 
 internal inline fn Orbitals.label_of_word(self, word: Word) -> Label {
