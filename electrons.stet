@@ -4,6 +4,7 @@ pub module
 
 import ./src/bits
 import ./src/moves
+import ./src/space
 import ./src/symmetry
 
 pub type Count = bits.Count
@@ -18,3 +19,5 @@ pub type Outcome = moves.Outcome
 pub type Label = symmetry.Label
 pub type Orbitals = symmetry.Orbitals
 pub type TooManyOrbitals = symmetry.TooManyOrbitals
+pub type Space = space.Space
+pub type SpaceError = space.SpaceError

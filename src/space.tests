@@ -1,0 +1,74 @@
+import ./plain
+
+fn listed(space: Space) -> List<Arrangement> {
+  var arrangements = List<Arrangement>()
+  space.each((index, arrangement) => {
+    expect index == arrangements.size
+    arrangements.push(arrangement)
+  })
+
+  arrangements
+}
+
+test "a space has just the arrangements with its counts and label, in order" {
+  labels: [Label; 4] = each([0, 0, 0, 0], [3, 0, 1, 1], [1, 1, 1, 1])
+  (up, down, label) = (each(0..=4), each(0..=4), Label(each(0..=4)))
+  space = Space.new(Orbitals.labeled(labels), up, down, label)
+  var expected = List<Arrangement>()
+  for both in 0..256 {
+    arrangement = Arrangement { up: u64(both / 16), down: u64(both % 16) }
+    has_counts = arrangement.up.count_ones() == up and arrangement.down.count_ones() == down
+    if has_counts and plain.label_of(labels, arrangement) == label {
+      expected.push(arrangement)
+    } else {
+      expect space.index_of(arrangement) is none
+    }
+  }
+
+  expected.sort_by(arrangement => plain.label_of(labels, Arrangement { ..arrangement, down: 0 }))
+  expect space.size == expected.size and listed(space) == expected
+  expect space.arrangement_at(-1) is none and space.arrangement_at(space.size) is none
+  for index, arrangement in expected {
+    expect space.index_of(arrangement) == index and space.arrangement_at(index) == arrangement
+  }
+}
+
+test "an electron past the last orbital has no index" {
+  space = Space.new(Orbitals.unlabeled(4), 1, 1)
+  expect space.index_of(Arrangement { up: 16, down: 1 }) is none
+  expect space.index_of(Arrangement { up: 1, down: 1 << 63 }) is none
+}
+
+test "indexes round trip in a space that's far too large to list" (drawn: u64, up: Count) {
+  orbitals = Orbitals.labeled(List.filled_by(64, orbital => Label(orbital * orbital / 3 % 16)))
+  space = Space.new(orbitals, up, 1, label: 5)
+  spread = Int((drawn *% 0x9e37_79b9_7f4a_7c15).mul_high(u64(space.size)))
+  if space.size == 0 { return }
+  for index in [0, spread, space.size - 1] {
+    arrangement = space.arrangement_at(index) else panic("the index is in range")
+    expect space.index_of(arrangement) == index and orbitals.label_of(arrangement) == 5
+  }
+}
+
+test "all 8 bits of a label count" {
+  space = Space.new(Orbitals.labeled([1, 2, 4, 8, 16, 32, 64, 128]), 4, 4, label: 255)
+  expect space.size == 70
+  expect listed(space).all(arrangement => arrangement.up ^ arrangement.down == 255)
+}
+
+test "no orbitals have one arrangement" {
+  expect listed(Space.new(Orbitals.unlabeled(0), 0, 0)) == [Arrangement { up: 0, down: 0 }]
+}
+
+test "a space that can't be numbered is refused" {
+  expect Space.new(Orbitals.unlabeled(3), 4, 0) fails :too_many_electrons
+  expect Space.new(Orbitals.unlabeled(64), 0, 65) fails :too_many_electrons
+  expect Space.new(Orbitals.unlabeled(64), 32, each(1, 32)) fails :too_many_arrangements
+}
+
+data Enough { index: Int }
+
+test "each stops at its closure's first failure" {
+  space = Space.new(Orbitals.unlabeled(64), 0, 32)
+  expect space.each((index, _) => if index == 9 { fail Enough { index } }) fails Enough { index: 9 }
+}
