@@ -90,6 +90,13 @@ pub inline fn Space.each<E>(self, visit: fn(Int, Arrangement) fails E) fails E {
   }
 }
 
+// Each block of the result is the transpose of one of this space's.
+internal fn Space.with_spins_swapped(self) -> Space {
+  Space.new(@ranking.orbitals, @down, @up, @label) catch _ {
+    panic("swapping the spins doesn't change a space's size")
+  }
+}
+
 internal inline fn Block.end(self) -> Int { @start + @rows * @columns }
 
 internal inline fn Block.is_empty(self) -> Bool { @rows == 0 or @columns == 0 }

@@ -1,0 +1,96 @@
+import random
+import ./moves { Arrangement }
+import ./plain { up }
+import ./symmetry { Orbitals }
+
+// Weights and amplitudes are small whole numbers, so sums are exact in any order. A move and its
+// reverse get unrelated weights, and so do two ways of writing one move.
+fn scrambled_weight(move: Move, seed: u64) -> F64 {
+  var hash = seed
+  for hop in plain.hops_of(move) {
+    hash = (hash +% u64(1 + Int(hop.spin) + 2 * hop.from + 128 * hop.to)) *% 0x9e37_79b9_7f4a_7c15
+    hash ^= hash >> 32
+  }
+
+  if move is :double(first, second) and first.spin != second.spin { return 0.0 }
+  F64(Int(hash % 201) - 100)
+}
+
+fn scrambled_vector(size: Size) -> List<F64> {
+  var rng = random.new(size)
+  List.filled_by(size, _ => F64(rng.below(2001) - 1000))
+}
+
+fn applied(operator: Operator, input: [F64]) -> List<F64> {
+  var output = List.filled(input.size, 0.0 / 0.0)  // None of this may be left, or added to.
+  operator.apply(input, edit output)
+  output
+}
+
+// Sends each amplitude along each of the plain version's moves.
+fn plain_applied(space: Space, input: [F64], weight: fn(Move) -> F64) -> List<F64> {
+  var indexes = Map<Arrangement, Int>(), output = List.filled(input.size, 0.0)
+  space.each((index, arrangement) => { indexes[arrangement] = index })
+  for start, source in indexes {
+    if input[source] == 0.0 { continue }
+    for (move, end) in plain.moves_from(space.ranking.orbitals.size, start) {
+      target = indexes.get(end.arrangement) else continue
+      output[target] += weight(move) * input[source] * if end.sign is :plus { 1.0 } else { -1.0 }
+    }
+  }
+
+  output
+}
+
+fn expect_plain_result(space: Space, input: [F64], weight: fn(Move) -> F64) {
+  expect applied(Operator.new(space, weight), input) == plain_applied(space, input, weight)
+}
+
+test "an amplitude goes the way that its move does, and takes the move's sign" {
+  space = Space.new(Orbitals.unlabeled(3), 2, 0)  // Its words are 011, 101 and 110.
+  operator = Operator.new(space, move => if move == :single(up(0, 2)) { 2.0 } else { 0.0 })
+  expect applied(operator, [1.0, 10.0, 100.0]) == [0.0, 0.0, -2.0]
+}
+
+test "every space of up to 5 orbitals gives the plain version's result" {
+  labels: List<Label> = each([], [0], [0, 0, 0, 0, 0], [0, 1, 2, 3, 1], [1, 1, 1])
+  (ups, downs) = (each(0..=labels.size), each(0..=labels.size))
+  space = Space.new(Orbitals.labeled(labels), ups, downs, Label(each(0..=4)))
+  expect_plain_result(space, scrambled_vector(space.size), move => scrambled_weight(move, 1))
+}
+
+test "any labels give the plain version's result" (
+  drawn: [Label; 6],
+  ups: u8,
+  downs: u8,
+  seed: u64,
+) {
+  // With just eight labels, many moves pass the filter.
+  orbitals = Orbitals.labeled(drawn.map(label => label & 0b1011))
+  member = Arrangement { up: ups % 64, down: downs % 64 }
+  space =
+    Space.new(orbitals, member.up.count_ones(), member.down.count_ones(), orbitals.label_of(member))
+  expect_plain_result(space, scrambled_vector(space.size), move => scrambled_weight(move, seed))
+}
+
+// The plain version is slow, so only a dozen of the amplitudes aren't zero.
+test "wide rows, long jobs and wide labels give the plain version's result" {
+  space = match each(0..5) {
+    0 => Space.new(Orbitals.unlabeled(9), 4, 3)
+    1 => Space.new(Orbitals.labeled([0, 1, 0, 0, 1, 1, 0, 1, 0, 0]), 3, 5, label: 1)
+    2 => Space.new(Orbitals.unlabeled(13), 6, 1)
+    3 => Space.new(Orbitals.unlabeled(13), 0, 7)
+    else => Space.new(Orbitals.labeled([255, 128, 127, 0, 128, 255]), 3, 2, label: 127)
+  }
+
+  var input = List.filled(space.size, 0.0)
+  for step in 0..12 { input[(space.size - 1) * step / 11] = F64(step + 1) }
+  expect_plain_result(space, input, move => scrambled_weight(move, 2))
+}
+
+test "a vector of the wrong size is refused" {
+  operator = Operator.new(Space.new(Orbitals.unlabeled(2), 1, 0), _ => 1.0)
+  var output = [7.0, 7.0]
+  expect operator.apply([1.0], edit output) fails WrongSize { expected: 2, input: 1, output: 2 }
+  expect operator.apply([1.0, 1.0], edit output[..1]) fails WrongSize { .. }
+}
