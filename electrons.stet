@@ -4,6 +4,7 @@ pub module
 
 import ./src/bits
 import ./src/moves
+import ./src/operator
 import ./src/space
 import ./src/symmetry
 
@@ -21,3 +22,5 @@ pub type Orbitals = symmetry.Orbitals
 pub type TooManyOrbitals = symmetry.TooManyOrbitals
 pub type Space = space.Space
 pub type SpaceError = space.SpaceError
+pub type Operator = operator.Operator
+pub type WrongSize = operator.WrongSize

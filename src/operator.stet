@@ -2,7 +2,8 @@
 //
 // The kernels work on whole rows, which suits the moves of up electrons. For the down electrons,
 // the vector is transposed, and the same kernels run on a space whose spins are swapped.
-import ./moves { Move }
+import ./mixed_spin { MixedSpin }
+import ./moves { Move, Spin }
 import ./same_spin { SameSpin }
 import ./space { Space }
 import ./symmetry { Label }
@@ -17,7 +18,7 @@ const band_rows = 32
 pub type Operator { up: Side, down: Side }
 
 // The moves that are applied while one of the spins picks the row.
-type Side { space: Space, same_spin: SameSpin }
+type Side { space: Space, same_spin: SameSpin, mixed_spin: MixedSpin? }
 
 pub data WrongSize { expected: Int, input: Size, output: Size }
 
@@ -30,11 +31,18 @@ pub WrongSize is Shown {
 // Asks for the weight of each move, in the form that `Orbitals.each_move` gives it, and keeps the
 // answers. It asks at most once about a move, and never about one that changes the label.
 pub fn Operator.new(space: Space, weight: fn(Move) -> F64) -> Operator {
-  swapped = space.with_spins_swapped()
-  Operator {
-    up: Side { space, same_spin: SameSpin.new(space, :up, weight) },
-    down: Side { space: swapped, same_spin: SameSpin.new(swapped, :down, weight) },
+  var up = Side.new(space, :up, weight), down = Side.new(space.with_spins_swapped(), :down, weight)
+  if space.up > 0 and space.down > 0 {
+    // Either side could do the mixed moves. They need a list of each column's hops, so they go to
+    // the side with fewer columns.
+    if up.column_count() <= down.column_count() {
+      up.mixed_spin = MixedSpin.new(up.space, :up, weight)
+    } else {
+      down.mixed_spin = MixedSpin.new(down.space, :down, weight)
+    }
   }
+
+  Operator { up, down }
 }
 
 // Sets each arrangement's item of `output` to a sum over the moves that lead to it: the move's
@@ -56,9 +64,18 @@ pub fn Operator.apply(self, input: [F64], edit output: [F64]) fails WrongSize {
   @up.add(input, edit output)
 }
 
+fn Side.new(space: Space, spin: Spin, weight: fn(Move) -> F64) -> Side {
+  Side { space, same_spin: SameSpin.new(space, spin, weight), mixed_spin: none }
+}
+
+fn Side.column_count(self) -> Int {
+  @space.blocks.sum(block => if block.is_empty() { 0 } else { block.columns })
+}
+
 fn Side.add(self, input: [F64], edit output: [F64]) {
   each_job(@space, edit output, (label, first_row, edit rows) => {
     @same_spin.add(@space, label, first_row, input, edit rows)
+    if @mixed_spin is some(mixed) { mixed.add(@space, label, first_row, input, edit rows) }
   })
 }
 

@@ -12,7 +12,6 @@ fn scrambled_weight(move: Move, seed: u64) -> F64 {
     hash ^= hash >> 32
   }
 
-  if move is :double(first, second) and first.spin != second.spin { return 0.0 }
   F64(Int(hash % 201) - 100)
 }
 
@@ -93,4 +92,28 @@ test "a vector of the wrong size is refused" {
   var output = [7.0, 7.0]
   expect operator.apply([1.0], edit output) fails WrongSize { expected: 2, input: 1, output: 2 }
   expect operator.apply([1.0, 1.0], edit output[..1]) fails WrongSize { .. }
+}
+
+test "a hop with no weight is skipped, and the others aren't disturbed" (seed: u64) {
+  space = Space.new(Orbitals.unlabeled(5), each(1, 3), 2)
+  expect_plain_result(space, scrambled_vector(space.size), move => {
+    weight = scrambled_weight(move, seed)
+    if weight > 92.0 { weight } else { 0.0 }
+  })
+}
+
+test "a weight is asked for once, and only if its move keeps the label" {
+  labels: [Label; 5] = [0, 1, 2, 3, 1]
+  var asked = List<Move>()
+  _ = Operator.new(Space.new(Orbitals.labeled(labels), 3, 2), move => {
+    asked.push(move)
+    1.0
+  })
+
+  expect Set.of(asked).size == asked.size
+  for move in asked {
+    var change: Label = 0
+    for hop in plain.hops_of(move) { change ^= labels[hop.from] ^ labels[hop.to] }
+    expect change == 0
+  }
 }

@@ -27,7 +27,7 @@ pub fn SameSpin.new(space: Space, spin: Spin, weight: fn(Move) -> F64) -> SameSp
 
   orbitals.each_hop_changing(0, spin, all, all, hop => {
     if not hop.is_stay() {
-      table.singles[table.single_at(hop)] = weight(:single(hop.reversed()))
+      table.singles[orbitals.hop_at(hop)] = weight(:single(hop.reversed()))
     }
   })
 
@@ -102,11 +102,12 @@ inline fn SameSpin.list_terms(
   word: Word,
   edit terms: [Term],
 ) -> Int {
+  orbitals = space.ranking.orbitals
   block = space.blocks[label]
   var count = 0
-  space.ranking.orbitals.each_move_of_spin(Arrangement { up: word, down: 0 }, :up, (move, end) => {
+  orbitals.each_move_of_spin(Arrangement { up: word, down: 0 }, :up, (move, end) => {
     weight = match move {
-      :single(hop) => @singles[@single_at(hop)]
+      :single(hop) => @singles[orbitals.hop_at(hop)]
       :double(first, second) => @doubles[@double_at(first, second)]
     }
 
@@ -150,8 +151,6 @@ simd fn add_terms<width>(
     }
   }
 }
-
-inline fn SameSpin.single_at(self, hop: Hop) -> Int { hop.from * @orbital_count + hop.to }
 
 inline fn SameSpin.double_at(self, first: Hop, second: Hop) -> Int {
   pair_at(first.from, second.from) * pair_count(@orbital_count) + pair_at(first.to, second.to)

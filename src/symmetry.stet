@@ -92,6 +92,9 @@ internal inline fn Orbitals.change_of(self, hop: Hop) -> Label {
   @labels[hop.from] ^ @labels[hop.to]
 }
 
+// A hop's place in a table that has `size * size` items.
+internal inline fn Orbitals.hop_at(self, hop: Hop) -> Size { hop.from * @size + hop.to }
+
 // This mask is the symmetry filter. It has the orbitals that a hop from `from` can go to, if it has
 // to XOR `change` into the label.
 internal inline fn Orbitals.destinations(self, from: Orbital, change: Label) -> Word {
