@@ -72,7 +72,7 @@ fn Group.new(space: Space, row_spin: Spin, change: Label, weight: fn(Move) -> F6
 fn all_hops(orbitals: Orbitals, spin: Spin, change: Label) -> List<Hop> {
   var hops = List<Hop>()
   all = bits.below(orbitals.size)
-  orbitals.each_hop_changing(change, spin, all, all, hop => if not hop.is_stay() { hops.push(hop) })
+  orbitals.each_hop_changing(change, spin, all, all, hop => hops.push(hop))
   hops
 }
 
@@ -99,13 +99,20 @@ inline fn are_linked(space: Space, label: Label, change: Label) -> Bool {
   not space.blocks[label].is_empty() and not space.blocks[label ^ change].is_empty()
 }
 
-// Visits a word's hops that make this change to its label, with the rank and sign that each gives.
+// Visits a word's hops and stays that make this change to its label, with the rank and sign that
+// each gives.
 inline fn each_neighbor(space: Space, word: Word, change: Label, visit: fn(Size, Int, Sign)) {
   orbitals = space.ranking.orbitals
   orbitals.each_hop_changing(change, :up, word, ~word, hop => {
     end = Arrangement { up: word, down: 0 }.after_hop(hop)
     (_, rank) = space.ranking.rank(end.arrangement.up)
     visit(orbitals.hop_at(hop), rank, end.sign)
+  })
+
+  if change != 0 { return }
+  (_, rank) = space.ranking.rank(word)
+  bits.each_orbital(word, orbital => {
+    visit(orbitals.hop_at(Hop { spin: :up, from: orbital, to: orbital }), rank, :plus)
   })
 }
 

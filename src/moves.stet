@@ -30,6 +30,13 @@ pub inline fn Hop.is_stay(self) -> Bool { @from == @to }
 
 pub inline fn Hop.reversed(self) -> Hop { Hop { spin: @spin, from: @to, to: @from } }
 
+pub inline fn Move.has_stay(self) -> Bool {
+  match self {
+    :single(hop) => hop.is_stay()
+    :double(first, second) => first.is_stay() or second.is_stay()
+  }
+}
+
 pub inline fn Move.reversed(self) -> Move {
   match self {
     :single(hop) => :single(hop.reversed())

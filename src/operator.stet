@@ -31,6 +31,13 @@ pub WrongSize is Shown {
 // Asks for the weight of each move, in the form that `Orbitals.each_move` gives it, and keeps the
 // answers. It asks at most once about a move, and never about one that changes the label.
 pub fn Operator.new(space: Space, weight: fn(Move) -> F64) -> Operator {
+  Operator.with_stays(space, move => if move.has_stay() { 0.0 } else { weight(move) })
+}
+
+// Like `new`, but it also asks about the singles and doubles in which electrons stay where they
+// are. That's how a Hamiltonian gets its diagonal, and how the other electrons bear on one that
+// hops. Of two hops of one spin, the first has the lower `from`.
+pub fn Operator.with_stays(space: Space, weight: fn(Move) -> F64) -> Operator {
   var up = Side.new(space, :up, weight), down = Side.new(space.with_spins_swapped(), :down, weight)
   if space.up > 0 and space.down > 0 {
     // Either side could do the mixed moves. They need a list of each column's hops, so they go to

@@ -27,12 +27,17 @@ fn applied(operator: Operator, input: [F64]) -> List<F64> {
 }
 
 // Sends each amplitude along each of the plain version's moves.
-fn plain_applied(space: Space, input: [F64], weight: fn(Move) -> F64) -> List<F64> {
+fn plain_applied(
+  space: Space,
+  input: [F64],
+  has_stays: Bool,
+  weight: fn(Move) -> F64,
+) -> List<F64> {
   var indexes = Map<Arrangement, Int>(), output = List.filled(input.size, 0.0)
   space.each((index, arrangement) => { indexes[arrangement] = index })
   for start, source in indexes {
     if input[source] == 0.0 { continue }
-    for (move, end) in plain.moves_from(space.ranking.orbitals.size, start) {
+    for (move, end) in plain.moves_from(space.ranking.orbitals.size, start, has_stays) {
       target = indexes.get(end.arrangement) else continue
       output[target] += weight(move) * input[source] * if end.sign is :plus { 1.0 } else { -1.0 }
     }
@@ -42,7 +47,9 @@ fn plain_applied(space: Space, input: [F64], weight: fn(Move) -> F64) -> List<F6
 }
 
 fn expect_plain_result(space: Space, input: [F64], weight: fn(Move) -> F64) {
-  expect applied(Operator.new(space, weight), input) == plain_applied(space, input, weight)
+  expect applied(Operator.new(space, weight), input) == plain_applied(space, input, false, weight)
+  expect applied(Operator.with_stays(space, weight), input)
+    == plain_applied(space, input, true, weight)
 }
 
 test "an amplitude goes the way that its move does, and takes the move's sign" {
@@ -105,7 +112,7 @@ test "a hop with no weight is skipped, and the others aren't disturbed" (seed: u
 test "a weight is asked for once, and only if its move keeps the label" {
   labels: [Label; 5] = [0, 1, 2, 3, 1]
   var asked = List<Move>()
-  _ = Operator.new(Space.new(Orbitals.labeled(labels), 3, 2), move => {
+  _ = Operator.with_stays(Space.new(Orbitals.labeled(labels), 3, 2), move => {
     asked.push(move)
     1.0
   })
@@ -116,4 +123,16 @@ test "a weight is asked for once, and only if its move keeps the label" {
     for hop in plain.hops_of(move) { change ^= labels[hop.from] ^ labels[hop.to] }
     expect change == 0
   }
+}
+
+test "stays count each electron once, and each pair of electrons once" {
+  space = Space.new(Orbitals.unlabeled(4), 3, 2)
+  operator = Operator.with_stays(space, move => match move {
+    :single(hop) if hop.is_stay() => 100.0
+    :double(first, second) if first.is_stay() and second.is_stay() => 1.0
+    else => 0.0
+  })
+
+  input = scrambled_vector(space.size)
+  expect applied(operator, input) == input.map(amplitude => 510.0 * amplitude)
 }

@@ -62,20 +62,26 @@ pub fn label_of(labels: [u8], arrangement: Arrangement) -> u8 {
 }
 
 // Every move of one or two electrons, with no regard to symmetry.
-pub fn moves_from(orbital_count: Int, start: Arrangement) -> List<(Move, Outcome)> {
+pub fn moves_from(
+  orbital_count: Int,
+  start: Arrangement,
+  has_stays: Bool = false,
+) -> List<(Move, Outcome)> {
   var hops = List<Hop>(), candidates = List<Move>()
   slots = slots_of(start)
   for slot in slots {
     for to in 0..orbital_count {
       hop = if slot < 64 { up(slot, to) } else { down(slot - 64, to) }
-      if not slots.has(first_slot(hop) + to) { hops.push(hop) }
+      if not slots.has(first_slot(hop) + to) or (has_stays and to == hop.from) { hops.push(hop) }
     }
   }
 
   for at, first in hops {
     candidates.push(:single(first))
     for second in hops[at + 1..] {
-      if first.spin != second.spin or first.to < second.to {
+      // Two electrons of one spin that swap their destinations make the same move.
+      is_staying = first.from == first.to or second.from == second.to
+      if first.spin != second.spin or is_staying or first.to < second.to {
         candidates.push(:double(first, second))
       }
     }

@@ -2,15 +2,16 @@
 // move does the same to every column, so it adds a multiple of one row to another.
 import ./bits { Count, Orbital, Word }
 import ./moves { Arrangement, Hop, Move, Spin }
-import ./space { Space }
-import ./symmetry { Label }
+import ./space { Block, Space }
+import ./symmetry { Label, Orbitals }
 
 // Neighboring rows draw on many of the same rows, so doing this many together saves cache misses.
 const batch_rows = 32
 
 // A row's moves lead away from it, and the ones that it needs are their reverses, which lead to it.
-// So these tables hold, under each move, the weight of its reverse.
-pub type SameSpin { orbital_count: Count, singles: List<F64>, doubles: List<F64> }
+// So these tables hold, under each move, the weight of its reverse. A double that has a stay goes
+// in `stays`, which has an item for each hop and each orbital.
+pub type SameSpin { orbital_count: Count, singles: List<F64>, stays: List<F64>, doubles: List<F64> }
 
 // A row to add, given by where it starts in the vector.
 data Term { source: Size = 0, weight: F64 = 0.0 }
@@ -22,16 +23,40 @@ pub fn SameSpin.new(space: Space, spin: Spin, weight: fn(Move) -> F64) -> SameSp
   var table = SameSpin {
     orbital_count: orbitals.size,
     singles: List.filled(orbitals.size.pow(2), 0.0),
+    stays: List.filled(orbitals.size.pow(3), 0.0),
     doubles: List.filled(if space.up < 2 { 0 } else { pair_count(orbitals.size).pow(2) }, 0.0),
   }
 
   orbitals.each_hop_changing(0, spin, all, all, hop => {
-    if not hop.is_stay() {
-      table.singles[orbitals.hop_at(hop)] = weight(:single(hop.reversed()))
-    }
+    table.singles[orbitals.hop_at(hop)] = weight(:single(hop.reversed()))
   })
 
-  if space.up < 2 { return table }
+  if space.up >= 2 {
+    table.weigh_stays(orbitals, spin, weight)
+    table.weigh_doubles(orbitals, spin, weight)
+  }
+
+  table
+}
+
+fn SameSpin.weigh_stays(edit self, orbitals: Orbitals, spin: Spin, weight: fn(Move) -> F64) {
+  all = bits.below(orbitals.size)
+  orbitals.each_hop_changing(0, spin, all, all, hop => {
+    back = hop.reversed()
+    for orbital, edit entry in @stays.chunk(orbitals.hop_at(hop), orbitals.size) {
+      // A pair of stays counts once, under the lower of them.
+      if orbital == hop.from or orbital == hop.to or (hop.is_stay() and orbital < hop.from) {
+        continue
+      }
+
+      stay = Hop { spin, from: orbital, to: orbital }
+      entry = weight(if back.from < orbital { :double(back, stay) } else { :double(stay, back) })
+    }
+  })
+}
+
+fn SameSpin.weigh_doubles(edit self, orbitals: Orbitals, spin: Spin, weight: fn(Move) -> F64) {
+  all = bits.below(orbitals.size)
   for from in 0..orbitals.size {
     for to in 0..orbitals.size {
       if from == to { continue }
@@ -40,13 +65,10 @@ pub fn SameSpin.new(space: Space, spin: Spin, weight: fn(Move) -> F64) -> SameSp
       (origins, ends) = (others & bits.above(from), others & bits.above(to))
       orbitals.each_hop_changing(orbitals.change_of(first), spin, origins, ends, second => {
         if second.is_stay() { return }
-        table.doubles[table.double_at(first, second)] =
-          weight(Move.double(first, second).reversed())
+        @doubles[@double_at(first, second)] = weight(Move.double(first, second).reversed())
       })
     }
   }
-
-  table
 }
 
 // Adds to `output`, which holds whole rows of one block, from `first_row` on.
@@ -59,7 +81,7 @@ pub fn SameSpin.add(
   edit output: [F64],
 ) {
   (electrons, holes) = (space.up, @orbital_count - space.up)
-  most_terms = electrons * holes + pair_count(electrons) * pair_count(holes)
+  most_terms = 1 + electrons * holes + pair_count(electrons) * pair_count(holes)
   var terms = List.filled(batch_rows * most_terms, Term {})
   @add_rows(space, label, first_row, input, edit output, edit terms)
 }
@@ -104,17 +126,25 @@ inline fn SameSpin.list_terms(
 ) -> Int {
   orbitals = space.ranking.orbitals
   block = space.blocks[label]
-  var count = 0
+  var count = 0, own_weight = 0.0
+  bits.each_orbital(word, orbital => {
+    own_weight += @hop_weight(orbitals, word, Hop { spin: :up, from: orbital, to: orbital })
+  })
+
+  if own_weight != 0.0 {
+    terms[0] = Term { source: row_start(space, block, word), weight: own_weight }
+    count = 1
+  }
+
   orbitals.each_move_of_spin(Arrangement { up: word, down: 0 }, :up, (move, end) => {
     weight = match move {
-      :single(hop) => @singles[orbitals.hop_at(hop)]
+      :single(hop) => @hop_weight(orbitals, word, hop)
       :double(first, second) => @doubles[@double_at(first, second)]
     }
 
     if weight == 0.0 { return }
-    (_, row) = space.ranking.rank(end.arrangement.up)
     terms[count] = Term {
-      source: block.start + row * block.columns,
+      source: row_start(space, block, end.arrangement.up),
       weight: weight * end.sign.factor(),
     }
 
@@ -122,6 +152,19 @@ inline fn SameSpin.list_terms(
   })
 
   count
+}
+
+// A hop's own weight, and that of each double in which another of the word's electrons stays.
+inline fn SameSpin.hop_weight(self, orbitals: Orbitals, word: Word, hop: Hop) -> F64 {
+  var weight = @singles[orbitals.hop_at(hop)]
+  stays = @stays.chunk(orbitals.hop_at(hop), orbitals.size)
+  bits.each_orbital(word, orbital => { weight += stays[orbital] })
+  weight
+}
+
+inline fn row_start(space: Space, block: Block, word: Word) -> Int {
+  (_, row) = space.ranking.rank(word)
+  block.start + row * block.columns
 }
 
 // Goes across the rows a strip of `width` columns at a time, whose sums stay in registers.
