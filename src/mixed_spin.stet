@@ -228,6 +228,12 @@ simd fn Lanes.add(
       for lane in 0..width { sums[lane] += factors[lane] * amplitudes[lane] }
     }
 
-    for sum in sums { total += sum }
+    // Adding the lanes one by one would make each addition wait for the last.
+    var quarters = [0.0; 4]
+    for first in 0..width by 4 {
+      for lane in 0..4 { quarters[lane] += sums[first + lane] }
+    }
+
+    total += (quarters[0] + quarters[2]) + (quarters[1] + quarters[3])
   }
 }

@@ -6,7 +6,10 @@ import ./space { Block, Space }
 import ./symmetry { Label, Orbitals }
 
 // Neighboring rows draw on many of the same rows, so doing this many together saves cache misses.
-const batch_rows = 32
+const max_batch_rows = 128
+
+// The sums for this many columns fit in registers.
+const strip_width = 32
 
 // A row's moves lead away from it, and the ones that it needs are their reverses, which lead to it.
 // So these tables hold, under each move, the weight of its reverse. A double that has a stay goes
@@ -82,8 +85,10 @@ pub fn SameSpin.add(
 ) {
   (electrons, holes) = (space.up, @orbital_count - space.up)
   most_terms = 1 + electrons * holes + pair_count(electrons) * pair_count(holes)
+  columns = space.blocks[label].columns
+  batch_rows = if columns < strip_width { 1 } else { min(output.size / columns, max_batch_rows) }
   var terms = List.filled(batch_rows * most_terms, Term {})
-  @add_rows(space, label, first_row, input, edit output, edit terms)
+  @add_rows(space, label, first_row, batch_rows, input, edit output, edit terms)
 }
 
 simd fn SameSpin.add_rows(
@@ -91,15 +96,17 @@ simd fn SameSpin.add_rows(
   space: Space,
   label: Label,
   first_row: Int,
+  batch_rows: Size,
   input: [F64],
   edit output: [F64],
   edit terms: [Term],
 ) {
+  require 1 <= batch_rows <= max_batch_rows
   claim never allocates
 
   columns = space.blocks[label].columns
   rows = output.size / columns
-  var starts = [0; batch_rows + 1]
+  var starts = [0; max_batch_rows + 1]
   for first in 0..rows by batch_rows {
     count = min(batch_rows, rows - first)
     for row in 0..count {
@@ -108,10 +115,12 @@ simd fn SameSpin.add_rows(
     }
 
     edit batch = output[first * columns..(first + count) * columns]
-    match columns {
-      1..=3 => add_terms<1>(terms, starts[..count + 1], columns, input, edit batch)
-      4..=31 => add_terms<4>(terms, starts[..count + 1], columns, input, edit batch)
-      else => add_terms<32>(terms, starts[..count + 1], columns, input, edit batch)
+    if columns >= strip_width {
+      add_terms<strip_width>(terms, starts[..count + 1], columns, input, edit batch)
+    } else if columns >= 4 {
+      add_terms<4>(terms, starts[..count + 1], columns, input, edit batch)
+    } else {
+      add_terms<1>(terms, starts[..count + 1], columns, input, edit batch)
     }
   }
 }
