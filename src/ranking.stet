@@ -1,24 +1,43 @@
 // Numbers the words of one spin. A word's rank is how many smaller words have the same number of
 // electrons and the same label. Ranks come from a small table of counts, and no word is stored.
-import ./bits { Count, Word, max_orbitals }
+import ./bits { Count, Orbital, Word, max_orbitals }
 import ./symmetry { Label, Orbitals }
+
+part proofs/ranking
 
 // `counts[label][electrons][end]` is how many such words fit in the orbitals below `end`. With just
 // one label, that's Pascal's triangle.
 pub type Ranking { pub readonly orbitals: Orbitals, counts: List<Triangle> }
+  claim is_filled(@orbitals, @counts, @orbitals.size)
 
 type Triangle = [[Int; max_orbitals + 1]; max_orbitals + 1]
 
 pub fn Ranking.new(orbitals: Orbitals) -> Ranking {
+  claim identical(result.orbitals, orbitals)
+
   var counts =
     List<Triangle>.filled(orbitals.label_limit(), [[0; max_orbitals + 1]; max_orbitals + 1])
-  counts[0][0].fill(1)
+  counts[0][0][0] = 1
   for top in 0..orbitals.size {
+    invariant is_filled(orbitals, counts, top)
+
     for label in 0..counts.size {
+      invariant is_filled(orbitals, counts, top)
+      invariant every done in 0..label {
+        is_counted(orbitals, counts, done, max_orbitals + 1, top + 1)
+      }
+
       rest = Label(label) ^ orbitals.label(top)
-      for electrons in 1..top + 2 {
-        counts[label][electrons][top + 1] =
-          counts[label][electrons][top] + counts[rest][electrons - 1][top]
+      for electrons in 0..max_orbitals + 1 {
+        invariant is_filled(orbitals, counts, top)
+        invariant every done in 0..label {
+          is_counted(orbitals, counts, done, max_orbitals + 1, top + 1)
+        }
+
+        invariant is_counted(orbitals, counts, label, electrons, top + 1)
+
+        with_top = if electrons == 0 { 0 } else { counts[rest][electrons - 1][top] }
+        counts[label][electrons][top + 1] = counts[label][electrons][top] + with_top
       }
     }
   }
@@ -28,20 +47,40 @@ pub fn Ranking.new(orbitals: Orbitals) -> Ranking {
 
 // How many words have this many electrons and this label.
 pub inline fn Ranking.count(self, electrons: Count, label: Label) -> Int {
+  claim result == ways(@orbitals, @orbitals.size, electrons, label) by {
+    labels_stay_below_the_limit(@orbitals, @counts.size, @orbitals.size, electrons, label)
+  }
+
   if label < @counts.size { @counts[label][electrons][@orbitals.size] } else { 0 }
 }
 
 // Returns a word's label and its rank.
 pub inline fn Ranking.rank(self, word: Word) -> (Label, Int) {
-  var rank = 0, electrons = 0, label: Label = 0
-  bits.each_orbital(word, orbital => {
+  claim result.0 == @orbitals.label_below(word, 64)
+  claim if fits(word, @orbitals.size) { result.1 == rank_below(@orbitals, word, 64) }
+
+  var rank = 0, electrons = 0, label: Label = 0, remaining = word
+  spec var done = 0
+  prove word & ~bits.below(0) == word by bits
+  while remaining != 0 {
+    invariant 0 <= done <= 64 and remaining == word & ~bits.below(done)
+    invariant electrons == ones_below(word, done) and label == @orbitals.label_below(word, done)
+    invariant if fits(word, @orbitals.size) { rank == rank_below(@orbitals, word, done) }
+
+    orbital = remaining.trailing_zeros()
+    proof the_lowest_is_next(word, done, remaining, orbital)
+    proof holes_add_nothing(@orbitals, word, done, orbital)
+    spec done = orbital + 1
+    remaining &= remaining - 1
     electrons += 1
     label ^= @orbitals.label(orbital)
 
     // These are the words that agree with this one above the orbital, and leave it empty.
     rank += @counts[label][electrons][orbital]
-  })
+  }
 
+  prove every at in 0..64 { at < done or not has_bit(word, at) } by bits
+  proof holes_add_nothing(@orbitals, word, done, 64)
   (label, rank)
 }
 
@@ -69,16 +108,25 @@ pub inline fn Ranking.next(self, word: Word) -> Word? {
 }
 
 inline fn Ranking.word_below(self, end: Count, electrons: Count, label: Label, rank: Int) -> Word {
+  require end <= @orbitals.size
+  claim result == unranked(@orbitals, end, electrons, label, rank)
+
   var word: Word = 0, orbital = end
   var electrons_left = electrons, label_left = label, rank_left = rank
   while electrons_left > 0 {
+    invariant 0 <= orbital <= end and 0 <= electrons_left <= electrons
+    invariant word | unranked(@orbitals, orbital, electrons_left, label_left, rank_left)
+      == unranked(@orbitals, end, electrons, label, rank)
+
     orbital -= 1
     without = @counts[label_left][electrons_left][orbital]
     if rank_left >= without {
-      word |= bits.only(orbital)
       rank_left -= without
       electrons_left -= 1
       label_left ^= @orbitals.label(orbital)
+      spec lower = unranked(@orbitals, orbital, electrons_left, label_left, rank_left)
+      proof or_regroups(word, bits.only(orbital), lower)
+      word |= bits.only(orbital)
     }
   }
 

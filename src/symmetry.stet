@@ -63,9 +63,14 @@ pub fn Orbitals.label_of(self, arrangement: Arrangement) -> Label {
 
 // A power of two that's above every label, and so above any XOR of them.
 internal fn Orbitals.label_limit(self) -> Size {
-  var used: Label = 0
-  for label in @labels { used |= label }
-  1 << used.bit_width()
+  claim @is_label_limit(result)
+
+  var limit = 1
+  for label in @labels {
+    while limit <= label { limit *= 2 }
+  }
+
+  limit
 }
 
 internal inline fn Orbitals.label(self, orbital: Orbital) -> Label { @labels[orbital] }
@@ -103,6 +108,10 @@ internal inline fn Orbitals.destinations(self, from: Orbital, change: Label) -> 
   }
 
   @with_label[@labels[from] ^ change]
+}
+
+pub spec fn Orbitals.is_label_limit(self, limit: Int) -> Bool {
+  limit is 1 | 2 | 4 | 8 | 16 | 32 | 64 | 128 | 256 and every label in @labels { label < limit }
 }
 
 // The XOR of the labels of a word's orbitals that are below `end`.

@@ -14,7 +14,7 @@ proof fn moving_keeps_the_count(word: Word, from: Orbital, to: Orbital) {
   prove not has(word ^ only(from), to) by bits
 }
 
-proof fn ones_are_counted(word: Word, end: Count) {
+pub proof fn ones_are_counted(word: Word, end: Count) {
   claim (word & below(end)).count_ones() == range_list(0, end).count(at => has_bit(word, at))
 
   if end > 0 {
