@@ -1,6 +1,7 @@
 // The package's rules that compare several calls. This file is only here for its proofs.
 import ./bits
 import ./moves { Arrangement, Hop, Move }
+import ./space as spaces { Space }
 import ./symmetry { Label, Orbitals }
 
 pub proof fn a_move_keeps_the_electron_counts(start: Arrangement, move: Move) {
@@ -70,6 +71,23 @@ pub proof fn the_filter_drops_a_double_just_if_it_changes_the_label(
   symmetry.hopping_changes_the_label(orbitals, middle, second)
   (from, to) = (orbitals.label(second.from), orbitals.label(second.to))
   changes_cancel(orbitals.total_label(start), orbitals.change_of(first), from, to)
+}
+
+pub proof fn indexing_undoes_unindexing(space: Space, index: Int) {
+  require 0 <= index < space.size
+  claim space.arrangement_at(index) is some(found) and space.index_of(found) == index
+}
+
+pub proof fn unindexing_undoes_indexing(space: Space, arrangement: Arrangement) {
+  require space.has(arrangement)
+  claim space.index_of(arrangement) is some(index) and space.arrangement_at(index) == arrangement
+
+  if space.index_of(arrangement) is some(index) {
+    spaces.an_index_is_inside_its_block(space, index, arrangement)
+    if space.arrangement_at(index) is some(found) {
+      spaces.no_index_is_shared(space, index, arrangement, found)
+    }
+  }
 }
 
 proof fn changes_cancel(label: Label, change: Label, from: Label, to: Label) {

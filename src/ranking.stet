@@ -56,24 +56,31 @@ pub inline fn Ranking.count(self, electrons: Count, label: Label) -> Int {
 
 // Returns a word's label and its rank.
 pub inline fn Ranking.rank(self, word: Word) -> (Label, Int) {
+  require word & bits.below(@orbitals.size) == word
   claim result.0 == @orbitals.label_below(word, 64)
-  claim if fits(word, @orbitals.size) { result.1 == rank_below(@orbitals, word, 64) }
+  claim result.1 == rank_below(@orbitals, word, 64)
 
   var rank = 0, electrons = 0, label: Label = 0, remaining = word
   spec var done = 0
+  proof fitting_is_a_mask(word, @orbitals.size)
   prove word & ~bits.below(0) == word by bits
   while remaining != 0 {
     invariant 0 <= done <= 64 and remaining == word & ~bits.below(done)
     invariant electrons == ones_below(word, done) and label == @orbitals.label_below(word, done)
-    invariant if fits(word, @orbitals.size) { rank == rank_below(@orbitals, word, done) }
+    invariant rank == rank_below(@orbitals, word, done) and label < @counts.size
 
     orbital = remaining.trailing_zeros()
     proof the_lowest_is_next(word, done, remaining, orbital)
     proof holes_add_nothing(@orbitals, word, done, orbital)
     spec done = orbital + 1
+    proof unranking_undoes_ranking_below(@orbitals, word, done)
+    proof xor_stays_on_its_side(@orbitals, @counts.size, label, orbital)
     remaining &= remaining - 1
     electrons += 1
     label ^= @orbitals.label(orbital)
+    prove done <= @orbitals.size
+    prove electrons == ones_below(word, done) and label == @orbitals.label_below(word, done)
+    prove rank_below(@orbitals, word, done) < @counts[label][electrons][done]
 
     // These are the words that agree with this one above the orbital, and leave it empty.
     rank += @counts[label][electrons][orbital]
@@ -84,8 +91,9 @@ pub inline fn Ranking.rank(self, word: Word) -> (Label, Int) {
   (label, rank)
 }
 
-// The rank should be less than `count(electrons, label)`.
 pub inline fn Ranking.word_at(self, electrons: Count, label: Label, rank: Int) -> Word {
+  require 0 <= rank < @count(electrons, label)
+
   @word_below(@orbitals.size, electrons, label, rank)
 }
 
@@ -108,17 +116,20 @@ pub inline fn Ranking.next(self, word: Word) -> Word? {
 }
 
 inline fn Ranking.word_below(self, end: Count, electrons: Count, label: Label, rank: Int) -> Word {
-  require end <= @orbitals.size
+  require end <= @orbitals.size, label < @counts.size, 0 <= rank < @counts[label][electrons][end]
   claim result == unranked(@orbitals, end, electrons, label, rank)
 
   var word: Word = 0, orbital = end
   var electrons_left = electrons, label_left = label, rank_left = rank
   while electrons_left > 0 {
     invariant 0 <= orbital <= end and 0 <= electrons_left <= electrons
+    invariant label_left < @counts.size
+    invariant 0 <= rank_left < ways(@orbitals, orbital, electrons_left, label_left)
     invariant word | unranked(@orbitals, orbital, electrons_left, label_left, rank_left)
       == unranked(@orbitals, end, electrons, label, rank)
 
     orbital -= 1
+    proof xor_stays_on_its_side(@orbitals, @counts.size, label_left, orbital)
     without = @counts[label_left][electrons_left][orbital]
     if rank_left >= without {
       rank_left -= without

@@ -1,8 +1,10 @@
 // All the arrangements that have given electron counts and a given label, and their dense indexes.
-import ./bits { Count }
-import ./moves { Arrangement, Spin }
-import ./ranking { Ranking }
+import ./bits { Count, Word }
+import ./moves { Arrangement }
+import ./ranking { Ranking, fits, rank_below, unranked, ways }
 import ./symmetry { Label, Orbitals }
+
+part proofs/space
 
 // Arrangements are ordered by the label of the up word, then by that word, and then by the down
 // word. So each up label has a block of indexes, with a row for each up word.
@@ -14,6 +16,9 @@ pub type Space {
   internal readonly ranking: Ranking,
   internal readonly blocks: List<Block>,
 }
+  claim @ranking.orbitals.is_label_limit(@blocks.size)
+  claim have_their_sizes(@blocks, @ranking.orbitals, @up, @down, @label)
+  claim are_end_to_end(@blocks, @size)
 
 internal data Block { start: Int, rows: Int, columns: Int }
 
@@ -31,10 +36,20 @@ pub SpaceError is Shown {
 // Makes the space for `up` and `down` electrons. It's empty if no arrangement has the label.
 pub fn Space.new(orbitals: Orbitals, up: Size, down: Size, label: Label = 0) -> Space
     fails SpaceError {
+  claim if succeeds {
+    identical(result.ranking.orbitals, orbitals)
+      and result.up == up
+      and result.down == down
+      and result.label == label
+  }
+
   if up > orbitals.size or down > orbitals.size { fail :too_many_electrons }
   ranking = Ranking.new(orbitals)
   var blocks = List<Block>(), size = 0
   for up_label in 0..orbitals.label_limit() {
+    invariant blocks.size == up_label and have_their_sizes(blocks, orbitals, up, down, label)
+    invariant are_end_to_end(blocks, size)
+
     rows = ranking.count(up, Label(up_label))
     columns = ranking.count(down, Label(up_label) ^ label)
     blocks.push(Block { start: size, rows, columns })
@@ -47,24 +62,34 @@ pub fn Space.new(orbitals: Orbitals, up: Size, down: Size, label: Label = 0) -> 
 // Returns none if the arrangement isn't in this space.
 pub inline fn Space.index_of(self, arrangement: Arrangement) -> Int? {
   claim never allocates
+  claim never panics
+  claim (result is not none) == @has(arrangement)
+  claim if result is some(index) { @is_index_of(index, arrangement) }
 
+  proof holding_is_fitting(@ranking.orbitals, arrangement)
   if arrangement.up.count_ones() != @up or arrangement.down.count_ones() != @down { return none }
   if not @ranking.orbitals.can_hold(arrangement) { return none }
   (up_label, row) = @ranking.rank(arrangement.up)
   (down_label, column) = @ranking.rank(arrangement.down)
-  if up_label ^ @label != down_label { return none }
+  if up_label ^ down_label != @label { return none }
+  proof a_word_has_a_block(self, arrangement.up)
   block = @blocks[up_label]
+  proof an_index_is_inside_its_block(self, block.start + row * block.columns + column, arrangement)
   block.start + row * block.columns + column
 }
 
 // Returns none unless `0 <= index < size`.
 pub fn Space.arrangement_at(self, index: Int) -> Arrangement? {
   claim never allocates
+  claim never panics
+  claim (result is not none) == (0 <= index < @size)
+  claim if result is some(found) { @has(found) and @is_index_of(index, found) }
 
   if index < 0 { return none }
   up_label = Label(try @blocks.find_where(block => index < block.end()))
   block = @blocks[up_label]
   offset = index - block.start
+  proof an_offset_has_an_arrangement(self, up_label, offset)
   Arrangement {
     up: @ranking.word_at(@up, up_label, offset / block.columns),
     down: @ranking.word_at(@down, up_label ^ @label, offset % block.columns),
@@ -100,3 +125,20 @@ internal fn Space.with_spins_swapped(self) -> Space {
 internal inline fn Block.end(self) -> Int { @start + @rows * @columns }
 
 internal inline fn Block.is_empty(self) -> Bool { @rows == 0 or @columns == 0 }
+
+// Whether an arrangement is in the space's orbitals, and has its electron counts and its label.
+pub spec fn Space.has(self, arrangement: Arrangement) -> Bool {
+  orbitals = @ranking.orbitals
+  fits(arrangement.up, orbitals.size)
+    and fits(arrangement.down, orbitals.size)
+    and arrangement.up.count_ones() == @up
+    and arrangement.down.count_ones() == @down
+    and orbitals.total_label(arrangement) == @label
+}
+
+pub spec fn Space.is_index_of(self, index: Int, arrangement: Arrangement) -> Bool {
+  orbitals = @ranking.orbitals
+  block = @blocks.get(orbitals.label_below(arrangement.up, 64)) else return false
+  row = rank_below(orbitals, arrangement.up, 64)
+  index == block.start + row * block.columns + rank_below(orbitals, arrangement.down, 64)
+}

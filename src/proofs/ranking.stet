@@ -90,6 +90,15 @@ proof fn xor_undoes_itself(a: Label, b: Label) { claim (a ^ b) ^ b == a and a ^ 
 
 proof fn or_regroups(a: Word, b: Word, c: Word) { claim (a | b) | c == a | (b | c) by bits }
 
+proof fn xor_stays_on_its_side(orbitals: Orbitals, limit: Size, label: Label, orbital: Orbital) {
+  require orbitals.is_label_limit(limit)
+  claim (label ^ orbitals.label(orbital) < limit) == (label < limit)
+
+  other = orbitals.label(orbital)
+  prove other < limit
+  prove (label ^ other < limit) == (label < limit) by bits
+}
+
 pub proof fn labels_stay_below_the_limit(
   orbitals: Orbitals,
   limit: Size,
@@ -102,8 +111,7 @@ pub proof fn labels_stay_below_the_limit(
 
   if end == 0 or label < limit { return }
   top = orbitals.label(end - 1)
-  prove top < limit
-  prove label ^ top >= limit by bits
+  xor_stays_on_its_side(orbitals, limit, label, end - 1)
   labels_stay_below_the_limit(orbitals, limit, end - 1, electrons, label)
   if electrons > 0 {
     labels_stay_below_the_limit(orbitals, limit, end - 1, electrons - 1, label ^ top)
