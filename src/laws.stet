@@ -20,6 +20,21 @@ pub proof fn the_sign_flips_for_each_electron_passed(start: Arrangement, hop: Ho
   bits.passing_counts_the_occupied(own_spin, hop.from, hop.to)
 }
 
+pub proof fn a_single_needs_just_an_electron_and_a_free_slot(start: Arrangement, hop: Hop) {
+  spec own_spin = if hop.spin is :up { start.up } else { start.down }
+  claim (start.after(:single(hop)) is not none)
+    == (has_bit(own_spin, hop.from) and (hop.to == hop.from or not has_bit(own_spin, hop.to)))
+}
+
+pub proof fn a_double_is_two_singles(start: Arrangement, first: Hop, second: Hop) {
+  claim if start.after(:double(first, second)) is some(both) {
+    start.after(:single(first)) is some(middle)
+      and middle.arrangement.after(:single(second)) is some(end)
+      and both.arrangement == end.arrangement
+      and (both.sign == :plus) == (middle.sign == end.sign)
+  }
+}
+
 pub proof fn the_reverse_undoes_a_move(start: Arrangement, move: Move) {
   claim if start.after(move) is some(there) {
     there.arrangement.after(move.reversed()) is some(back)
@@ -117,4 +132,13 @@ proof fn hops_commute(start: Arrangement, a: Hop, b: Hop) {
     bits.crossing_flips_the_sign(word, a.from, a.to, b.from, b.to)
     bits.crossing_flips_the_sign(word, b.from, b.to, a.from, a.to)
   }
+}
+
+// The two walks take closures, so what they allocate is claimed of a function that calls them.
+pub fn count_all_moves(space: Space) -> Int {
+  claim never allocates
+
+  var count = 0
+  space.each((_, start) => space.ranking.orbitals.each_move(start, (_, _) => { count += 1 }))
+  count
 }
