@@ -12,3 +12,12 @@
 4. Every move of one or two electrons is generated exactly once, unless it changes the symmetry label. Only then is it left out.
 5. Applying weighted moves to a vector gives what multiplying by their matrix would, up to rounding.
 6. That matrix is never stored, and the inner loops never allocate.
+
+## Other rules
+- A space's arrangements are ordered by the label of the up word, then by that word as a number, and then by the down word.
+- A space whose label no arrangement has is empty, and isn't an error.
+- The two hops of a double must both be possible at the start, and can't share a slot. So an electron can't go to the slot that the other is leaving.
+- Each double is generated and weighed in one form. The up hop is first. If both have one spin, the first has the lower `from`, and unless one is a stay, the lower `to` as well.
+- A move and its reverse are weighed separately, so an operator needn't be symmetric. A move that changes the label is never weighed.
+- `apply` gives the same bits on any number of cores.
+- Weights and amplitudes aren't checked for being finite. One that isn't may spoil other items of the output than it would with a stored matrix, since only some of the moves that weigh 0 are skipped.

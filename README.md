@@ -1,3 +1,96 @@
 # electrons
 
-A Stet package that stores arrangements of electrons in orbitals as bits.
+A Stet package for configuration interaction. It stores which orbitals hold electrons as one 64-bit word for each spin, and numbers those arrangements densely. It generates every move of one or two electrons with its sign, filters the moves by XOR symmetry labels, and applies weighted moves to a vector without storing a matrix.
+
+Add it to a program with `stet add DIR chem/electrons`, where DIR is this folder.
+
+```stet
+import chem/electrons { Arrangement, Hop, Operator, Orbitals, Space }
+
+fn main() {
+  // Four orbitals with symmetry labels. Orbitals.unlabeled(4) would filter nothing out.
+  orbitals = Orbitals.labeled([0, 1, 0, 1])
+  space = Space.new(orbitals, up: 2, down: 2, label: 0)
+
+  // Orbital 0 is the lowest bit. This electron passes one other, so its sign is minus.
+  start = Arrangement { up: 0b0011, down: 0b0011 }
+  if start.after(:single(Hop { spin: :up, from: 0, to: 2 })) is some(end) {
+    Console.print("{end.arrangement.up.to_radix(2, 4)} {end.sign}")  // 0110 minus
+  }
+
+  var moves = 0
+  orbitals.each_move(start, (_move, _end) => { moves += 1 })
+  Console.print("{space.size} arrangements, {moves} moves")  // 20 arrangements, 14 moves
+
+  operator = Operator.new(space, move => if move is :single(_) { 1.0 } else { 0.5 })
+  var input = List.filled(space.size, 0.0), output = List.filled(space.size, 0.0)
+  input[space.index_of(start) else panic("it has the space's counts and label")] = 1.0
+  operator.apply(input, edit output)
+  Console.print("{output.count(amplitude => amplitude != 0.0)} reached")  // 14 reached
+}
+```
+
+| Call | What it does |
+|-|-|
+| `arrangement.after(move)` | Returns the new arrangement and the sign, or none if the move can't be made. |
+| `move.reversed()` | Returns the move that undoes it. |
+| `sign.factor()`, `sign.times(other)` | Return a sign as 1.0 or -1.0, and the product of two. |
+| `Orbitals.labeled(labels)`, `Orbitals.unlabeled(count)` | Make up to 64 orbitals. Labels are bytes, and 0 is totally symmetric, so subtract 1 from Molpro's. |
+| `orbitals.label_of(arrangement)` | XORs the labels of all the electrons' orbitals. |
+| `orbitals.each_move(start, visit)` | Visits each single and double that keeps the label, with where it leads and its sign. |
+| `Space.new(orbitals, up, down, label)` | Stands for all the arrangements that have those electron counts and that label. It stores none of them. |
+| `space.each(visit)` | Visits each index and its arrangement, in order. |
+| `space.index_of(arrangement)`, `space.arrangement_at(index)` | Convert to and from `0..space.size`, and return none for what's outside the space. |
+| `Operator.new(space, weight)`, `Operator.with_stays(space, weight)` | Ask once for each move's weight. |
+| `operator.apply(input, edit output)` | Overwrites `output`. Each move adds weight × sign × the input where it starts to the output where it ends. |
+
+## A Hamiltonian
+
+A Hamiltonian also depends on the electrons that don't move. `Operator.with_stays` asks about those too, as hops whose `from` and `to` are the same. These two weights then give all of the Slater-Condon rules, including the diagonal:
+
+| Move | Weight |
+|-|-|
+| `:single(a)` | h(a.to, a.from) |
+| `:double(a, b)` | (a.to a.from \| b.to b.from), minus (a.to b.from \| b.to a.from) if the spins are the same |
+
+[demo/main.stet](demo/main.stet) finds the lowest energies of a model of benzene that way, and is a good program to start from:
+
+    stet build demo/main.stet -o tmp/demo && tmp/demo
+
+## Speed
+
+    stet build bench/main.stet -o tmp/bench && tmp/bench 14 7 7 1
+
+These are from a shared four-core Xeon with AVX-512, with a weight for every move and stay.
+
+| Orbitals | Up, down | Labels | Arrangements | One `apply` |
+|-:|-:|-:|-:|-:|
+| 14 | 7, 7 | 1 | 11,778,624 | 2 s |
+| 16 | 8, 8 | 8 | 20,708,900 | 1.5 s |
+| 16 | 8, 8 | 1 | 165,636,900 | 52 s |
+| 18 | 9, 9 | 8 | 295,495,400 | 32 s |
+| 64 | 2, 2 | 1 | 4,064,256 | 4 s |
+| 22 | 11, 0 | 1 | 705,432 | 10 s |
+
+`apply` uses every core, and shares the work of each move among all the words of the other spin. In the last row there's only one of those, so it gains nothing from that. Beside its input and output, it takes one more vector of memory. It also keeps the weights, a list of the single hops of whichever spin has fewer words, and some scratch space for each core.
+
+On one core, generating a move takes 2 to 9 ns, `index_of` 10 to 30 ns, and `arrangement_at` about 100 ns.
+
+## What's proved
+
+The rules that compare several calls are in [src/laws.stet](src/laws.stet).
+
+- A move that's made by `after` keeps the electron count of each spin. Its reverse can always be made, and gets back to the start with a positive sign overall.
+- A single can be made exactly when its electron is there and either stays or has a free slot to go to. Its sign is minus exactly when it passes an odd number of electrons of its spin. A double that can be made does what its two singles do in turn.
+- Indexing and unindexing are exact inverses, and never panic. Just the arrangements that fit in a space's orbitals and have its counts and label get an index, and the indexes fill `0..size`.
+- The mask that filters moves drops one exactly when it changes the label. The loops that use that mask are only tested.
+- `each`, `each_move`, `after`, `index_of`, `arrangement_at` and the inner loops of `apply` never allocate, apart from what your own closure does.
+- `apply` fails exactly when a vector has the wrong size, and then leaves the output alone.
+
+## What's only tested
+
+- `each_move` gives each move that keeps the label once, with the right arrangement and sign, and `after` refuses just the doubles that can't be made. They're compared with a plain version that keeps electrons in a list.
+- `each` lists a space in order, and `Space.new` refuses only too many electrons, or more arrangements than an Int can count.
+- `apply` gives the plain version's numbers. On spaces too large for that, a sample of its output is checked against `each_move`. The demo's energies match a separate calculation.
+
+`each_move` and `label_of` check as they run that every electron is in one of the orbitals, and panic if not. `orbitals.can_hold(arrangement)` tells you beforehand.

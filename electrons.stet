@@ -8,8 +8,8 @@ import ./src/operator
 import ./src/space
 import ./src/symmetry
 
+// An arrangement, and the moves that it can make.
 pub type Count = bits.Count
-
 pub type Orbital = bits.Orbital
 pub type Spin = moves.Spin
 pub type Arrangement = moves.Arrangement
@@ -17,10 +17,16 @@ pub type Hop = moves.Hop
 pub type Move = moves.Move
 pub type Sign = moves.Sign
 pub type Outcome = moves.Outcome
+
+// Orbitals have symmetry labels, and generate the moves that keep an arrangement's label.
 pub type Label = symmetry.Label
 pub type Orbitals = symmetry.Orbitals
 pub type TooManyOrbitals = symmetry.TooManyOrbitals
+
+// A space lists arrangements, and converts them to and from dense indexes.
 pub type Space = space.Space
 pub type SpaceError = space.SpaceError
+
+// An operator applies weighted moves to a vector that has an item for each index of a space.
 pub type Operator = operator.Operator
 pub type WrongSize = operator.WrongSize
