@@ -82,6 +82,8 @@ pub proof fn the_filter_drops_a_double_just_if_it_changes_the_label(
   }
 
   middle = start.after_hop(first).arrangement
+
+  // Each hop XORs its change into the label, so the label is kept just if the two cancel.
   symmetry.hopping_changes_the_label(orbitals, start, first)
   symmetry.hopping_changes_the_label(orbitals, middle, second)
   (from, to) = (orbitals.label(second.from), orbitals.label(second.to))

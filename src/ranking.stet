@@ -19,10 +19,7 @@ pub fn Ranking.new(orbitals: Orbitals) -> Ranking {
     List<Triangle>.filled(orbitals.label_limit(), [[0; max_orbitals + 1]; max_orbitals + 1])
   counts[0][0][0] = 1
   for top in 0..orbitals.size {
-    invariant is_filled(orbitals, counts, top)
-
     for label in 0..counts.size {
-      invariant is_filled(orbitals, counts, top)
       invariant every done in 0..label {
         is_counted(orbitals, counts, done, max_orbitals + 1, top + 1)
       }
@@ -30,10 +27,6 @@ pub fn Ranking.new(orbitals: Orbitals) -> Ranking {
       rest = Label(label) ^ orbitals.label(top)
       for electrons in 0..max_orbitals + 1 {
         invariant is_filled(orbitals, counts, top)
-        invariant every done in 0..label {
-          is_counted(orbitals, counts, done, max_orbitals + 1, top + 1)
-        }
-
         invariant is_counted(orbitals, counts, label, electrons, top + 1)
 
         with_top = if electrons == 0 { 0 } else { counts[rest][electrons - 1][top] }
@@ -62,11 +55,9 @@ pub inline fn Ranking.rank(self, word: Word) -> (Label, Int) {
 
   var rank = 0, electrons = 0, label: Label = 0, remaining = word
   spec var done = 0
-  proof fitting_is_a_mask(word, @orbitals.size)
-  prove word & ~bits.below(0) == word by bits
   while remaining != 0 {
+    // The orbitals below `done` have been counted, and `remaining` has the rest.
     invariant 0 <= done <= 64 and remaining == word & ~bits.below(done)
-    invariant electrons == ones_below(word, done) and label == @orbitals.label_below(word, done)
     invariant rank == rank_below(@orbitals, word, done) and label < @counts.size
 
     orbital = remaining.trailing_zeros()
@@ -86,7 +77,6 @@ pub inline fn Ranking.rank(self, word: Word) -> (Label, Int) {
     rank += @counts[label][electrons][orbital]
   }
 
-  prove every at in 0..64 { at < done or not has_bit(word, at) } by bits
   proof holes_add_nothing(@orbitals, word, done, 64)
   (label, rank)
 }
@@ -122,8 +112,6 @@ inline fn Ranking.word_below(self, end: Count, electrons: Count, label: Label, r
   var word: Word = 0, orbital = end
   var electrons_left = electrons, label_left = label, rank_left = rank
   while electrons_left > 0 {
-    invariant 0 <= orbital <= end and 0 <= electrons_left <= electrons
-    invariant label_left < @counts.size
     invariant 0 <= rank_left < ways(@orbitals, orbital, electrons_left, label_left)
     invariant word | unranked(@orbitals, orbital, electrons_left, label_left, rank_left)
       == unranked(@orbitals, end, electrons, label, rank)

@@ -47,9 +47,6 @@ pub fn Space.new(orbitals: Orbitals, up: Size, down: Size, label: Label = 0) -> 
   ranking = Ranking.new(orbitals)
   var blocks = List<Block>(), size = 0
   for up_label in 0..orbitals.label_limit() {
-    invariant blocks.size == up_label and have_their_sizes(blocks, orbitals, up, down, label)
-    invariant are_end_to_end(blocks, size)
-
     rows = ranking.count(up, Label(up_label))
     columns = ranking.count(down, Label(up_label) ^ label)
     blocks.push(Block { start: size, rows, columns })

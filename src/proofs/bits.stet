@@ -10,7 +10,7 @@ proof fn moving_keeps_the_count(word: Word, from: Orbital, to: Orbital) {
   claim (word ^ only(from) ^ only(to)).count_ones() == word.count_ones()
 
   flipping_changes_the_count(word, from)
-  flipping_changes_the_count(word ^ only(from), to)
+  flipping_changes_the_count(word ^ only(from), to)  // This puts back the one that was taken.
   prove not has(word ^ only(from), to) by bits
 }
 
@@ -21,8 +21,6 @@ pub proof fn ones_are_counted(word: Word, end: Count) {
     ones_are_counted(word, end - 1)
     prove (word & below(end)).count_ones()
       == (word & below(end - 1)).count_ones() + Int(has_bit(word, end - 1)) by bits
-  } else {
-    prove (word & below(0)).count_ones() == 0 by bits
   }
 }
 
@@ -31,9 +29,6 @@ pub proof fn passing_counts_the_occupied(word: Word, from: Orbital, to: Orbital)
     == (range_list(0, 64).count(at => has_bit(word, at) and is_between(at, from, to)) % 2 == 1)
 
   passed = word & between(from, to)
-  prove every at in 0..64 {
-    has_bit(passed, at) == (has_bit(word, at) and is_between(at, from, to))
-  } by bits
 
   ones_are_counted(passed, 64)
   prove passed & below(64) == passed by bits

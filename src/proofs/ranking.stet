@@ -93,10 +93,6 @@ proof fn or_regroups(a: Word, b: Word, c: Word) { claim (a | b) | c == a | (b | 
 proof fn xor_stays_on_its_side(orbitals: Orbitals, limit: Size, label: Label, orbital: Orbital) {
   require orbitals.is_label_limit(limit)
   claim (label ^ orbitals.label(orbital) < limit) == (label < limit)
-
-  other = orbitals.label(orbital)
-  prove other < limit
-  prove (label ^ other < limit) == (label < limit) by bits
 }
 
 pub proof fn labels_stay_below_the_limit(
@@ -135,8 +131,6 @@ proof fn unranking_undoes_ranking_below(orbitals: Orbitals, word: Word, end: Cou
       } else {
         word & bits.below(top)
       } by bits
-  } else {
-    prove word & bits.below(0) == 0 by bits
   }
 }
 
@@ -154,20 +148,15 @@ proof fn ranking_undoes_unranking_below(
   claim ones_below(word, end) == electrons and orbitals.label_below(word, end) == label
   claim rank_below(orbitals, word, end) == rank
 
-  zero_has_no_bits()
   if end == 0 { return }
   top = end - 1
   without = ways(orbitals, top, electrons, label)
-  xor_undoes_itself(label, orbitals.label(top))
   if rank < without {
     ranking_undoes_unranking_below(orbitals, top, electrons, label, rank)
   } else {
     rest = label ^ orbitals.label(top)
     lower = unranked(orbitals, top, electrons - 1, rest, rank - without)
     ranking_undoes_unranking_below(orbitals, top, electrons - 1, rest, rank - without)
-    prove every at in 0..64 {
-      has_bit(bits.only(top) | lower, at) == (at == top or has_bit(lower, at))
-    } by bits
 
     higher_bits_are_ignored(orbitals, word, lower, top)
   }
@@ -184,7 +173,6 @@ proof fn all_ones_are_counted(word: Word) {
 
   ones_are_counted(word, 64)
   bits.ones_are_counted(word, 64)
-  prove word & bits.below(64) == word by bits
 }
 
 pub proof fn unranking_undoes_ranking(orbitals: Orbitals, word: Word) {
@@ -220,7 +208,4 @@ pub proof fn ranking_undoes_unranking(
 
 pub proof fn fitting_is_a_mask(word: Word, end: Count) {
   claim fits(word, end) == (word & bits.below(end) == word)
-
-  prove (every at in 0..64 { at < end or not has_bit(word, at) })
-    == (word & bits.below(end) == word) by bits
 }

@@ -28,11 +28,6 @@ spec fn are_end_to_end(blocks: [Block], size: Int) -> Bool {
 proof fn holding_is_fitting(orbitals: Orbitals, arrangement: Arrangement) {
   claim orbitals.can_hold(arrangement)
     == (fits(arrangement.up, orbitals.size) and fits(arrangement.down, orbitals.size))
-
-  (up, down, all) = (arrangement.up, arrangement.down, bits.below(orbitals.size))
-  ranking.fitting_is_a_mask(up, orbitals.size)
-  ranking.fitting_is_a_mask(down, orbitals.size)
-  prove ((up | down) & ~all == 0) == (up & all == up and down & all == down) by bits
 }
 
 proof fn labels_pair_up(up: Label, down: Label, total: Label) {

@@ -3,7 +3,6 @@ part of symmetry
 proof fn an_empty_word_has_no_label(orbitals: Orbitals, end: Count) {
   claim orbitals.label_below(0, end) == 0
 
-  zero_has_no_bits()
   if end > 0 { an_empty_word_has_no_label(orbitals, end - 1) }
 }
 
