@@ -81,6 +81,19 @@ pub inline fn Ranking.rank(self, word: Word) -> (Label, Int) {
   (label, rank)
 }
 
+// Returns the label of a word whose top is `top`, and what that adds to its rank. Below the top it
+// has this many electrons, with this label.
+pub fn Ranking.rank_above(self, top: Word, electrons: Count, label: Label) -> (Label, Int) {
+  var rank = 0, electrons_so_far = electrons, label_so_far = label
+  bits.each_orbital(top, orbital => {
+    electrons_so_far += 1
+    label_so_far ^= @orbitals.label(orbital)
+    rank += @counts[label_so_far][electrons_so_far][orbital]
+  })
+
+  (label_so_far, rank)
+}
+
 pub inline fn Ranking.word_at(self, electrons: Count, label: Label, rank: Int) -> Word {
   require 0 <= rank < @count(electrons, label)
 

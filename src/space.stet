@@ -1,6 +1,7 @@
 // All the arrangements that have given electron counts and a given label, and their dense indexes.
 import ./bits { Count, Word }
 import ./moves { Arrangement }
+import ./numbering { Numbering }
 import ./ranking { Ranking, fits, rank_below, unranked, ways }
 import ./symmetry { Label, Orbitals }
 
@@ -15,6 +16,8 @@ pub type Space {
   pub readonly label: Label,
   internal readonly ranking: Ranking,
   internal readonly blocks: List<Block>,
+  up_numbering: Numbering?,
+  down_numbering: Numbering?,
 }
   claim @ranking.orbitals.is_label_limit(@blocks.size)
   claim have_their_sizes(@blocks, @ranking.orbitals, @up, @down, @label)
@@ -53,11 +56,27 @@ pub fn Space.new(orbitals: Orbitals, up: Size, down: Size, label: Label = 0) -> 
     size = Int.of(i128(size) + i128(rows) * i128(columns)) else fail :too_many_arrangements
   }
 
-  Space { size, up, down, label, ranking, blocks }
+  up_numbering = Numbering.new(ranking, up, size)
+  down_numbering = Numbering.new(ranking, down, size)
+  Space { size, up, down, label, ranking, blocks, up_numbering, down_numbering }
 }
 
 // Returns none if the arrangement isn't in this space.
 pub inline fn Space.index_of(self, arrangement: Arrangement) -> Int? {
+  claim never allocates
+  tested claim same as Space.plain_index_of
+
+  ups = @up_numbering else return @plain_index_of(arrangement)
+  downs = @down_numbering else return @plain_index_of(arrangement)
+  (up_label, row) = try ups.rank(arrangement.up)
+  (down_label, column) = try downs.rank(arrangement.down)
+  if up_label ^ down_label != @label { return none }
+  block = @blocks[up_label]
+  block.start + row * block.columns + column
+}
+
+// This is for a space that has no Numbering.
+fn Space.plain_index_of(self, arrangement: Arrangement) -> Int? {
   claim never allocates
   claim never panics
   claim (result is not none) == @has(arrangement)
