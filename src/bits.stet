@@ -28,6 +28,10 @@ pub inline fn below(end: Count) -> Word {
 
 pub inline fn above(orbital: Orbital) -> Word { ~u64(1) <<% orbital }
 
+pub inline fn count_below(word: Word, orbital: Orbital) -> Count {
+  (word & (only(orbital) - 1)).count_ones()
+}
+
 // Neither end is included, and they may come in either order.
 pub inline fn between(a: Orbital, b: Orbital) -> Word {
   claim every orbital in 0..64 { has_bit(result, orbital) == is_between(orbital, a, b) } by bits

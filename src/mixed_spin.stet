@@ -1,119 +1,144 @@
 // Applies the doubles in which an electron of each spin hops, which are most of the work.
 //
-// One hop changes the row and the other the column. For each row of the output, the rows that are a
-// hop away are interleaved, one in each lane of a vector. Each hop of a column then costs one
-// vector multiplication for all of them.
-import ./bits { Count, Word }
-import ./moves { Arrangement, Hop, Move, Sign, Spin }
-import ./space { Space }
+// One hop changes the row and the other the column. So each row of the output is a sum over the
+// rows that are a hop away, each of which has had all the column hops applied to it.
+import hint
+import parallel
+import cpu/simd512
+import ./bits { Word, max_orbitals }
+import ./column_hops { ColumnHops, Group, Shape, column_of, max_targets, sign_bit_of }
+import ./moves { Hop, Move, Spin }
+import ./panels { Starts, Vector, lanes }
+import ./space { Block, Space }
 import ./symmetry { Label, Orbitals }
 
-// The two hops have to do the same to the label, so there's a group for each change that they make.
-pub type MixedSpin { groups: List<Group> }
+part mixed_kernel
 
-// `weights[hop_at(row_hop)][slot]` is for the reverses of two hops, as in SameSpin. Only the column
-// hops that have some weight get a slot, and a row hop that has none gets an empty list. `links`
-// has an item for each of the space's blocks.
-type Group { change: Label, slot_count: Size, weights: List<List<F64>>, links: List<Links> }
+const signs = [1.0, -1.0]
 
-// The hops of a block's column `c` are `items[starts[c]..starts[c + 1]]`.
-type Links { starts: List<Size>, items: List<Link> }
+pub type MixedSpin { changes: List<Change> }
 
-// `signed_slot` is twice the hop's slot, plus one if its sign is minus.
-data Link { column: u32, signed_slot: u32 }
+// The two hops have to XOR the same `change` into the label. `weights` has a line of `slot_count`
+// items for each of `hops` and `stays`, and `columns` has an item for each of the space's blocks.
+type Change {
+  change: Label,
+  hops: List<RowHop> = [],
+  stays: List<RowHop> = [],
+  slot_count: Size = 0,
+  weights: List<F64> = [],
+  columns: List<ColumnHops> = [],
+}
 
-// A row that's one hop away. `start` is its place in the vector, and `hop` in a group's weights.
-data Source { start: Size = 0, hop: Size = 0, sign: F64 = 0.0 }
+// `line` is where the hop's weights start.
+data RowHop { ends: Word, to: Word, between: Word, line: u32 }
 
-// Scratch space for interleaving `width` rows, and their weights.
-type Lanes<width> { amplitudes: List<[F64; width]>, weights: List<[F64; width]> }
+// A row that's one hop away. `start` is its place in the input.
+data Source { start: Size = 0, line: u32 = 0, sign: F64 = 0.0 }
 
-type Scratch { sources: List<Source>, wide: Lanes<16>, medium: Lanes<8>, narrow: Lanes<4> }
+// A row of the output, whose sources are `sources[first..first + count]`. `own_start` is where the
+// same row starts in the input.
+data Row { word: Word, start: Size, own_start: Size, first: Size = 0, count: Size = 0 }
+
+// What the kernel needs in order to add one change's moves to some rows.
+data Task {
+  change: read Change,
+  hops: read ColumnHops,
+  sources: [Source],
+  source_columns: Size,
+  columns: Size,
+  input: [F64],
+}
 
 // `row_spin` is what the caller calls the electrons that `space` has as its up ones.
 pub fn MixedSpin.new(space: Space, row_spin: Spin, weight: fn(Move) -> F64) -> MixedSpin {
-  var groups = List<Group>()
-  for change in 0..space.blocks.size {
-    group = Group.new(space, row_spin, Label(change), weight)
-    if group is some(found) { groups.push(found) }
-  }
-
-  MixedSpin { groups }
-}
-
-// Returns none if all of the group's weights are 0.
-fn Group.new(space: Space, row_spin: Spin, change: Label, weight: fn(Move) -> F64) -> Group? {
-  orbitals = space.ranking.orbitals
-  row_hops = all_hops(orbitals, row_spin, change)
-  column_hops = all_hops(orbitals, if row_spin is :up { :down } else { :up }, change)
-  answers = row_hops.map(row_hop => column_hops.map(column_hop => {
-    (up, down) = if row_spin is :up { (row_hop, column_hop) } else { (column_hop, row_hop) }
-    weight(Move.double(up, down).reversed())
-  }))
-
-  var slots = List<Size?>.filled(orbitals.size.pow(2), none), weighted = List<Size>()
-  for at, hop in column_hops {
-    if answers.all(row => row[at] == 0.0) { continue }
-    slots[orbitals.hop_at(hop)] = weighted.size
-    weighted.push(at)
-  }
-
-  if weighted.is_empty() { return none }
-  var weights = List.filled(slots.size, List<F64>())
-  for at, row in answers {
-    if row.all(answer => answer == 0.0) { continue }
-    weights[orbitals.hop_at(row_hops[at])] = weighted.map(column => row[column])
-  }
-
-  links = List.filled_by(space.blocks.size, label => Links.new(space, Label(label), change, slots))
-  Group { change, slot_count: weighted.size, weights, links }
-}
-
-fn all_hops(orbitals: Orbitals, spin: Spin, change: Label) -> List<Hop> {
-  var hops = List<Hop>()
-  all = bits.below(orbitals.size)
-  orbitals.each_hop_changing(change, spin, all, all, hop => hops.push(hop))
-  hops
-}
-
-fn Links.new(space: Space, label: Label, change: Label, slots: [Size?]) -> Links {
-  var links = Links { starts: [0], items: [] }
-  if not are_linked(space, label, change) { return links }
-  for column in 0..space.blocks[label].columns {
-    word = space.ranking.word_at(space.down, label ^ space.label, column)
-    each_neighbor(space, word, change, (hop, neighbor, sign) => {
-      slot = slots[hop] else return
-      links.items.push(Link {
-        column: u32(neighbor),
-        signed_slot: u32(2 * slot + Int(sign is :minus)),
-      })
+  var changes = List<Change>()
+  if space.up == 0 or space.down == 0 { return MixedSpin { changes } }
+  swapped = space.with_spins_swapped()
+  for number in 0..space.blocks.size {
+    (weighed, groups) = Change.new(space.ranking.orbitals, Label(number), (row, column) => {
+      (up, down) = if row_spin is :up { (row, column) } else { (column, row) }
+      weight(:double(Hop { ..up, spin: :up }, Hop { ..down, spin: :down }))
     })
 
-    links.starts.push(links.items.size)
+    if groups.is_empty() { continue }
+    columns = parallel.filled_by(space.blocks.size, label => {
+      is_linked = not space.blocks[label].is_empty() and not space.blocks[label ^ number].is_empty()
+      needed = groups[..if is_linked { groups.size } else { 0 }]
+      ColumnHops.new(swapped, Label(label) ^ space.label, needed)
+    })
+
+    changes.push(Change { ..weighed, columns })
   }
 
-  links
+  MixedSpin { changes }
 }
 
-inline fn are_linked(space: Space, label: Label, change: Label) -> Bool {
-  not space.blocks[label].is_empty() and not space.blocks[label ^ change].is_empty()
+// Weighs each pair of a row hop and a column hop. It leaves out the row hops that have no weight,
+// and returns the groups of the column hops that have some.
+fn Change.new(
+  orbitals: Orbitals,
+  change: Label,
+  weight: fn(Hop, Hop) -> F64,
+) -> (Change, List<Group>) {
+  var slots = List.filled(orbitals.size.pow(2), u32(0)), hops = List<Hop>()
+  all = bits.below(orbitals.size)
+  orbitals.each_hop_changing(change, :up, all, all, hop => {
+    slots[orbitals.hop_at(hop)] = u32(hops.size)
+    hops.push(hop)
+  })
+
+  var table = Change { change, slot_count: hops.size }, sources = [Word(0); max_orbitals]
+  table.weights.reserve(hops.size * hops.size)
+  for row_hop in hops {
+    line = hops.map(hop => weight(row_hop, hop))
+    for slot, hop in hops {
+      if line[slot] != 0.0 { sources[hop.to] |= bits.only(hop.from) }
+    }
+
+    if line.any(answer => answer != 0.0) { table.push(row_hop, line) }
+  }
+
+  // If few hops have a weight, tiles with several targets would be mostly zeros.
+  is_sparse = 4 * sources.sum(word => word.count_ones()) < hops.size
+  groups = split_labels(orbitals, if is_sparse { 1 } else { max_targets }).map(targets => {
+    var group = Group { targets, sources: 0, slots: [0; max_orbitals] }
+    bits.each_orbital(targets, to => { group.sources |= sources[to] })
+    for from in 0..orbitals.size {
+      group.slots[from] =
+        slots[orbitals.hop_at(Hop { spin: :up, from, to: targets.trailing_zeros() })]
+    }
+
+    group
+  })
+
+  (table, groups.filter(group => group.sources != 0))
 }
 
-// Visits a word's hops and stays that make this change to its label, with the rank and sign that
-// each gives.
-inline fn each_neighbor(space: Space, word: Word, change: Label, visit: fn(Size, Int, Sign)) {
-  orbitals = space.ranking.orbitals
-  orbitals.each_hop_changing(change, :up, word, ~word, hop => {
-    end = Arrangement { up: word, down: 0 }.after_hop(hop)
-    (_, rank) = space.ranking.rank(end.arrangement.up)
-    visit(orbitals.hop_at(hop), rank, end.sign)
+fn Change.push(edit self, hop: Hop, line: [F64]) {
+  edit row_hops = if hop.is_stay() { @stays } else { @hops }
+  row_hops.push(RowHop {
+    ends: bits.only(hop.from) | bits.only(hop.to),
+    to: bits.only(hop.to),
+    between: bits.between(hop.from, hop.to),
+    line: u32(@weights.size),
   })
 
-  if change != 0 { return }
-  (_, rank) = space.ranking.rank(word)
-  bits.each_orbital(word, orbital => {
-    visit(orbitals.hop_at(Hop { spin: :up, from: orbital, to: orbital }), rank, :plus)
-  })
+  @weights.extend(line)
+}
+
+// Divides the orbitals of each label evenly, into sets of up to `most`.
+fn split_labels(orbitals: Orbitals, most: Size) -> List<Word> {
+  var sets = List<Word>()
+  for label in 0..orbitals.label_limit() {
+    var rest = orbitals.having(Label(label))
+    for left in reverse 1..=rest.count_ones().ceil_div(most) {
+      before = rest
+      for _ in 0..before.count_ones().ceil_div(left) { rest &= rest - 1 }
+      sets.push(before ^ rest)
+    }
+  }
+
+  sets
 }
 
 // Adds to `output`, which holds whole rows of one block, from `first_row` on.
@@ -125,115 +150,76 @@ pub fn MixedSpin.add(
   input: [F64],
   edit output: [F64],
 ) {
-  if @groups.is_empty() { return }
-  var columns = 0, slots = 0
-  for group in @groups {
-    if not are_linked(space, label, group.change) { continue }
-    columns = max(columns, space.blocks[label ^ group.change].columns)
-    slots = max(slots, group.slot_count)
+  if @changes.is_empty() { return }
+  block = space.blocks[label]
+  var rows = List<Row>(), next: Word? = space.ranking.word_at(space.up, label, first_row)
+  for start in 0..output.size by block.columns {
+    word = next else panic("each row has a word")
+    rows.push(Row { word, start, own_start: block.start + first_row * block.columns + start })
+    next = space.ranking.next(word)
   }
 
-  var scratch = Scratch {
-    sources: List.filled(space.up * space.ranking.orbitals.size, Source {}),
-    wide: Lanes.new(columns, slots),
-    medium: Lanes.new(columns, slots),
-    narrow: Lanes.new(columns, slots),
-  }
-
-  width = space.blocks[label].columns
-  for group in @groups {
-    if not are_linked(space, label, group.change) { continue }
-    for row in 0..output.size / width {
-      group.add_row(
-        space,
-        label,
-        first_row + row,
-        input,
-        edit output.chunk(row, width),
-        edit scratch,
-      )
+  var sources = List<Source>(), scratch = Panels {}
+  for change in @changes {
+    hops = change.columns[label]
+    if hops.runs.is_empty() { continue }
+    from = space.blocks[label ^ change.change]
+    change.list_sources(space, from, edit rows, edit sources)
+    task = Task {
+      change,
+      hops,
+      sources,
+      source_columns: from.columns,
+      columns: block.columns,
+      input,
     }
+
+    rows.sort_by_int(row => -row.count)
+    scratch.make_room(task)
+    task.add_rows(rows, edit scratch, edit output)
   }
 }
 
-simd fn Group.add_row(
+fn Change.list_sources(
   self,
   space: Space,
-  label: Label,
-  row: Int,
-  input: [F64],
-  edit output: [F64],
-  edit scratch: Scratch,
+  from: Block,
+  edit rows: [Row],
+  edit sources: List<Source>,
 ) {
-  claim never allocates
-
-  block = space.blocks[label ^ @change]
-  var count = 0
-  each_neighbor(
-    space,
-    space.ranking.word_at(space.up, label, row),
-    @change,
-    (hop, neighbor, sign) => {
-      if @weights[hop].is_empty() { return }
-      start = block.start + neighbor * block.columns
-      scratch.sources[count] = Source { start, hop, sign: sign.factor() }
-      count += 1
-    },
-  )
-
-  links = @links[label]
-  for sources in scratch.sources[..count].chunks(16) {
-    match sources.size {
-      1..=4 => scratch.narrow.add(sources, @weights, links, block.columns, input, edit output)
-      5..=8 => scratch.medium.add(sources, @weights, links, block.columns, input, edit output)
-      else => scratch.wide.add(sources, @weights, links, block.columns, input, edit output)
+  hint.no_inline()
+  var found = List.filled(@hops.size + 1, Size(0)), done = 0
+  for edit row in rows {
+    // Nothing could predict which hops lead to a word, so they're picked without a branch.
+    var count = 0
+    word = row.word
+    for at, hop in @hops {
+      found[count] = at
+      count += Int(word & hop.ends == hop.to)
     }
+
+    sources.grow_to(done + count, Source {})
+    for at, edit source in sources[done..done + count] {
+      hop = @hops[found[at]]
+      source = Source {
+        start: from.start + space.row_of(word ^ hop.ends) * from.columns,
+        line: hop.line,
+        sign: signs[(word & hop.between).count_ones() % 2],
+      }
+    }
+
+    (row.first, row.count) = (done, count)
+    done += count
   }
 }
 
-fn Lanes.new(columns: Size, slots: Size) -> Lanes<width> {
-  Lanes {
-    amplitudes: List.filled(columns, [0.0; width]),
-    weights: List.filled(2 * slots, [0.0; width]),
-  }
-}
-
-simd fn Lanes.add(
-  edit self,
-  sources: [Source],
-  weights: [List<F64>],
-  links: Links,
-  columns: Size,
-  input: [F64],
-  edit output: [F64],
-) {
-  // A spare lane repeats the first row, with no weight.
-  var padded = [Source { ..sources[0], sign: 0.0 }; width]
-  padded[..sources.size].copy_from(sources)
-  for lane, source in padded {
-    for slot, weight in weights[source.hop] {
-      @weights[2 * slot][lane] = weight * source.sign
-      @weights[2 * slot + 1][lane] = -weight * source.sign
-    }
-  }
-
-  for column, edit amplitudes in @amplitudes[..columns] {
-    for lane in 0..width { amplitudes[lane] = input[padded[lane].start + column] }
-  }
-
-  for column, edit total in output {
-    var sums = [0.0; width]
-    for link in links.items[links.starts[column]..links.starts[column + 1]] {
-      (factors, amplitudes) = (@weights[link.signed_slot], @amplitudes[link.column])
-      for lane in 0..width { sums[lane] += factors[lane] * amplitudes[lane] }
-    }
-
-    // Adding the lanes one by one would make each addition wait for the last.
-    var quarters = [0.0; 4]
-    for first in 0..width by 4 {
-      for lane in 0..4 { quarters[lane] += sums[first + lane] }
-    }
-
-    total += (quarters[0] + quarters[2]) + (quarters[1] + quarters[3])
+// All of a row's stays have that row as their source, so one line of weights stands for them.
+simd fn Change.sum_stays(self, word: Word, edit sums: [F64]) {
+  simd512.enable()
+  sums.fill(0.0)
+  for stay in @stays {
+    if word & stay.to == 0 { continue }
+    line = @weights[stay.line..][..sums.size]
+    for slot, edit sum in sums { sum += line[slot] }
   }
 }

@@ -12,6 +12,9 @@ import ./symmetry { Label }
 // space and writes only its own rows, so the result doesn't depend on the number of cores.
 const jobs_per_block = 32
 
+// The mixed moves have jobs of this many rows.
+const job_rows = 96
+
 // This many rows are transposed at a time, so that the lines being read stay in the cache.
 const band_rows = 32
 
@@ -82,8 +85,18 @@ fn Side.column_count(self) -> Int {
 fn Side.add(self, input: [F64], edit output: [F64]) {
   each_job(@space, edit output, (label, first_row, edit rows) => {
     @same_spin.add(@space, label, first_row, input, edit rows)
-    if @mixed_spin is some(mixed) { mixed.add(@space, label, first_row, input, edit rows) }
   })
+
+  mixed = @mixed_spin else return
+  for label, block in @space.blocks {
+    if block.is_empty() { continue }
+    output[block.start..block.end()].parallel_chunks(
+      job_rows * block.columns,
+      (start, edit rows) => {
+        mixed.add(@space, Label(label), start / block.columns, input, edit rows)
+      },
+    )
+  }
 }
 
 // Calls `work` on all cores, with some whole rows of a block, its up label and the first row's

@@ -109,6 +109,18 @@ test "a hop with no weight is skipped, and the others aren't disturbed" (seed: u
   })
 }
 
+test "if just a few stays and hops have weights, the others are skipped" {
+  space = Space.new(Orbitals.unlabeled(6), 3, 2)
+  expect_plain_result(space, scrambled_vector(space.size), move => {
+    is_weighed = match move {
+      :single(hop) => (hop.from - hop.to).abs() == 1
+      :double(first, second) => first.spin != second.spin and second.is_stay() and first.to < 3
+    }
+
+    if is_weighed { scrambled_weight(move, 3) } else { 0.0 }
+  })
+}
+
 test "a weight is asked for once, and only if its move keeps the label" {
   labels: [Label; 5] = [0, 1, 2, 3, 1]
   var asked = List<Move>()

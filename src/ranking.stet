@@ -100,6 +100,17 @@ pub inline fn Ranking.word_at(self, electrons: Count, label: Label, rank: Int) -
   @word_below(@orbitals.size, electrons, label, rank)
 }
 
+// Visits the words that have this many electrons and this label, in order.
+pub inline fn Ranking.each<E>(self, electrons: Count, label: Label, visit: fn(Word) fails E)
+    fails E {
+  if @count(electrons, label) == 0 { return }
+  var word = @word_at(electrons, label, 0)
+  loop {
+    visit(word)
+    word = @next(word) else break
+  }
+}
+
 // Returns the word of the next rank, or none after the last.
 pub inline fn Ranking.next(self, word: Word) -> Word? {
   // Finds the lowest hole that an electron from below can fill, and packs the others under it.

@@ -64,7 +64,7 @@ pub fn Space.new(orbitals: Orbitals, up: Size, down: Size, label: Label = 0) -> 
 // Returns none if the arrangement isn't in this space.
 pub inline fn Space.index_of(self, arrangement: Arrangement) -> Int? {
   claim never allocates
-  tested claim same as Space.plain_index_of
+  claim same as Space.plain_index_of
 
   ups = @up_numbering else return @plain_index_of(arrangement)
   downs = @down_numbering else return @plain_index_of(arrangement)
@@ -129,6 +129,13 @@ pub inline fn Space.each<E>(self, visit: fn(Int, Arrangement) fails E) fails E {
       }
     }
   }
+}
+
+// The row that one of the space's up words has in its block.
+internal inline fn Space.row_of(self, word: Word) -> Int {
+  numbering = @up_numbering else return @ranking.rank(word).1
+  (_, row) = numbering.rank(word) else panic("the word is one of the space's")
+  row
 }
 
 // Each block of the result is the transpose of one of this space's.

@@ -75,6 +75,8 @@ internal fn Orbitals.label_limit(self) -> Size {
 
 internal inline fn Orbitals.label(self, orbital: Orbital) -> Label { @labels[orbital] }
 
+internal inline fn Orbitals.having(self, label: Label) -> Word { @with_label[label] }
+
 internal inline fn Orbitals.label_of_word(self, word: Word) -> Label {
   claim result == @label_below(word, 64)
 
