@@ -70,4 +70,20 @@ pub inline fn each_orbital<E>(word: Word, visit: fn(Orbital) fails E) fails E {
   }
 }
 
+// Visits the words that have `count` of the orbitals below `end`, in order.
+pub inline fn each_word<E>(end: Count, count: Count, visit: fn(Word) fails E) fails E {
+  require count <= end
+
+  var word = below(count)
+  last = below(end) & ~below(end - count)
+  loop {
+    visit(word)
+    if word == last { return }
+
+    // The top of the lowest run of ones moves up, and the rest of that run drops to the bottom.
+    carried = word + only(word.trailing_zeros())
+    word = carried | (((word ^ carried) >> word.trailing_zeros()) >> 2)
+  }
+}
+
 pub spec fn is_between(orbital: Int, a: Int, b: Int) -> Bool { a < orbital < b or b < orbital < a }

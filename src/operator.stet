@@ -1,27 +1,38 @@
 // Applies weighted moves to a vector that has an amplitude for each arrangement of a space.
 //
-// The kernels work on whole rows, which suits the moves of up electrons. For the down electrons,
-// the vector is transposed, and the same kernels run on a space whose spins are swapped.
+// A vector is a list of blocks, in which an up word picks the row and a down word the column. The
+// kernels keep tables for the columns, so if there are far more of those than rows, the vector is
+// transposed, and they run on a space whose spins are swapped.
+import parallel
 import ./mixed_spin { MixedSpin }
 import ./moves { Move, Spin }
-import ./same_spin { SameSpin }
+import ./same_spin { Tiles, panel_width }
+import ./same_spin_weights { Weights }
 import ./space { Space }
 import ./symmetry { Label }
 
-// Each block is cut into about this many jobs for the cores to share. A job has its own scratch
-// space and writes only its own rows, so the result doesn't depend on the number of cores.
-const jobs_per_block = 32
+// Most jobs have this many rows. A job has its own scratch space and writes only its own rows, so
+// the result doesn't depend on the number of cores.
+const job_rows = 4 * panel_width
 
-// The mixed moves have jobs of this many rows.
-const job_rows = 96
+// Moving rows in place takes this many jobs in all, or one for each block. It's kept low because
+// each of them looks at all of its block's tiles.
+const in_place_jobs = 4
 
 // This many rows are transposed at a time, so that the lines being read stay in the cache.
 const band_rows = 32
 
-pub type Operator { up: Side, down: Side }
-
-// The moves that are applied while one of the spins picks the row.
-type Side { space: Space, same_spin: SameSpin, mixed_spin: MixedSpin? }
+// If `original` is set, it's the caller's space, and `space` has its spins swapped. `row_tiles` and
+// `column_tiles` have an item for each block, but `row_tiles` is empty if rows are moved in place.
+pub type Operator {
+  space: Space,
+  original: Space?,
+  row_weights: Weights?,
+  row_tiles: List<Tiles>,
+  column_weights: Weights?,
+  column_tiles: List<Tiles>,
+  mixed_spin: MixedSpin,
+}
 
 pub data WrongSize { expected: Int, input: Size, output: Size }
 
@@ -41,78 +52,135 @@ pub fn Operator.new(space: Space, weight: fn(Move) -> F64) -> Operator {
 // are. That's how a Hamiltonian gets its diagonal, and how the other electrons bear on one that
 // hops. Of two hops of one spin, the first has the lower `from`.
 pub fn Operator.with_stays(space: Space, weight: fn(Move) -> F64) -> Operator {
-  var up = Side.new(space, :up, weight), down = Side.new(space.with_spins_swapped(), :down, weight)
-  if space.up > 0 and space.down > 0 {
-    // Either side could do the mixed moves. They need a list of each column's hops, so they go to
-    // the side with fewer columns.
-    if up.column_count() <= down.column_count() {
-      up.mixed_spin = MixedSpin.new(up.space, :up, weight)
-    } else {
-      down.mixed_spin = MixedSpin.new(down.space, :down, weight)
-    }
+  swapped = space.with_spins_swapped()
+  if swapped.row_count() / 4 > space.row_count() {
+    Operator.by_rows(swapped, space, :down, :up, weight)
+  } else {
+    Operator.by_rows(space, none, :up, :down, weight)
+  }
+}
+
+fn Operator.by_rows(
+  space: Space,
+  original: Space?,
+  row_spin: Spin,
+  column_spin: Spin,
+  weight: fn(Move) -> F64,
+) -> Operator {
+  orbitals = space.ranking.orbitals
+  row_weights = Weights.new(orbitals, space.up, row_spin, weight)
+  column_weights = Weights.new(orbitals, space.down, column_spin, weight)
+  var row_tiles = List<Tiles>(), column_tiles = List<Tiles>()
+  if row_weights is some(weights) and same_spin.is_worth_listing(space, weights) {
+    row_tiles = same_spin.list_tiles(space, weights)
   }
 
-  Operator { up, down }
+  if column_weights is some(weights) {
+    column_tiles = same_spin.list_tiles(space.with_spins_swapped(), weights)
+  }
+
+  mixed_spin = MixedSpin.new(space, row_spin, weight)
+  Operator { space, original, row_weights, row_tiles, column_weights, column_tiles, mixed_spin }
 }
 
 // Sets each arrangement's item of `output` to a sum over the moves that lead to it: the move's
 // weight, times its sign, times the item of `input` for the arrangement that it starts from.
 pub fn Operator.apply(self, input: [F64], edit output: [F64]) fails WrongSize {
-  claim fails == (input.size != @up.space.size or output.size != @up.space.size)
+  claim fails == (input.size != @space.size or output.size != @space.size)
   claim if fails { identical(output, old output) }
 
-  size = @up.space.size
+  size = @space.size
   if input.size != size or output.size != size {
     fail WrongSize { expected: size, input: input.size, output: output.size }
   }
 
+  original = @original else return @multiply(input, edit output)
+
   // The output holds the transposed input for a while, which saves a vector's worth of memory.
   var transposed_sums = List.filled(size, 0.0)
-  transpose(@up.space, input, @down.space, edit output)
-  @down.add(output, edit transposed_sums)
-  transpose(@down.space, transposed_sums, @up.space, edit output)
-  @up.add(input, edit output)
+  transpose(original, input, @space, edit output)
+  @multiply(output, edit transposed_sums)
+  transpose(@space, transposed_sums, original, edit output)
 }
 
-fn Side.new(space: Space, spin: Spin, weight: fn(Move) -> F64) -> Side {
-  Side { space, same_spin: SameSpin.new(space, spin, weight), mixed_spin: none }
-}
+fn Operator.multiply(self, input: [F64], edit output: [F64]) {
+  @move_between_rows(input, edit output)
+  each_job(@space, job_rows, edit output, (label, first_row, edit rows) => {
+    block = @space.blocks[label]
+    if @column_weights is some(weights) {
+      same_rows = input[block.start + first_row * block.columns..][..rows.size]
+      @column_tiles[label ^ @space.label].move_within_rows(
+        weights,
+        block.columns,
+        same_rows,
+        edit rows,
+      )
+    }
 
-fn Side.column_count(self) -> Int {
-  @space.blocks.sum(block => if block.is_empty() { 0 } else { block.columns })
-}
-
-fn Side.add(self, input: [F64], edit output: [F64]) {
-  each_job(@space, edit output, (label, first_row, edit rows) => {
-    @same_spin.add(@space, label, first_row, input, edit rows)
+    @mixed_spin.add(@space, label, first_row, input, edit rows)
   })
+}
 
-  mixed = @mixed_spin else return
+// This overwrites the output, so it has to come first.
+fn Operator.move_between_rows(self, input: [F64], edit output: [F64]) {
+  weights = @row_weights
+    else return each_job(@space, job_rows, edit output, (_, _, edit rows) => rows.fill(0.0))
+  if @row_tiles.is_empty() {
+    each_job(
+      @space,
+      @space.row_count() / in_place_jobs + 1,
+      edit output,
+      (label, first_row, edit rows) => {
+        block = @space.blocks[label]
+        same_spin.move_in_place(
+          @space,
+          weights,
+          label,
+          first_row,
+          input[block.start..block.end()],
+          edit rows,
+        )
+      },
+    )
+
+    return
+  }
+
   for label, block in @space.blocks {
     if block.is_empty() { continue }
-    output[block.start..block.end()].parallel_chunks(
-      job_rows * block.columns,
-      (start, edit rows) => {
-        mixed.add(@space, Label(label), start / block.columns, input, edit rows)
-      },
+    (start, end) = (block.start, block.end())
+    @row_tiles[label].move_between_rows(
+      weights,
+      block.columns,
+      input[start..end],
+      edit output[start..end],
     )
   }
 }
 
-// Calls `work` on all cores, with some whole rows of a block, its up label and the first row's
-// number.
-inline fn each_job(space: Space, edit vector: [F64], work: pure fn(Label, Int, edit [F64])) {
+// Calls `work` on all cores, with about `rows` whole rows of a block, its up label and the first
+// row's number.
+inline fn each_job(
+  space: Space,
+  rows: Size,
+  edit vector: [F64],
+  work: pure fn(Label, Size, edit [F64]),
+) {
+  var jobs = List<(Label, Size)>(), bounds: List<Int> = [0]
   for label, block in space.blocks {
     if block.is_empty() { continue }
-    job_size = block.rows.ceil_div(jobs_per_block) * block.columns
-    vector[block.start..block.end()].parallel_chunks(job_size, (start, edit rows) => {
-      work(Label(label), start / block.columns, edit rows)
-    })
+    step = block.rows.ceil_div(max((block.rows + rows / 2) / rows, 1)).round_up(panel_width)
+    for first_row in 0..block.rows by step {
+      jobs.push((Label(label), first_row))
+      bounds.push(block.start + min(first_row + step, block.rows) * block.columns)
+    }
   }
+
+  parallel.parts(edit vector, bounds, (at, edit part) => work(jobs[at].0, jobs[at].1, edit part))
 }
 
 fn transpose(from: Space, input: [F64], to: Space, edit output: [F64]) {
-  each_job(to, edit output, (label, first_row, edit rows) => {
+  each_job(to, job_rows, edit output, (label, first_row, edit rows) => {
     block = from.blocks[label ^ from.label]
     copy_columns(input[block.start..block.end()], block.columns, first_row, edit rows)
   })

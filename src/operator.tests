@@ -81,11 +81,13 @@ test "any labels give the plain version's result" (
 
 // The plain version is slow, so only a dozen of the amplitudes aren't zero.
 test "wide rows, long jobs and wide labels give the plain version's result" {
-  space = match each(0..5) {
+  space = match each(0..7) {
     0 => Space.new(Orbitals.unlabeled(9), 4, 3)
     1 => Space.new(Orbitals.labeled([0, 1, 0, 0, 1, 1, 0, 1, 0, 0]), 3, 5, label: 1)
     2 => Space.new(Orbitals.unlabeled(13), 6, 1)
     3 => Space.new(Orbitals.unlabeled(13), 0, 7)
+    4 => Space.new(Orbitals.unlabeled(10), 7, 3)  // Its holes are moved, in panels.
+    5 => Space.new(Orbitals.labeled([0, 1, 0, 0, 1, 2, 0]), 5, 6, label: 2)
     else => Space.new(Orbitals.labeled([255, 128, 127, 0, 128, 255]), 3, 2, label: 127)
   }
 

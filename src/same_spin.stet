@@ -1,213 +1,235 @@
-// Applies the moves whose electrons all have one spin: the one that picks a block's row. Such a
-// move does the same to every column, so it adds a multiple of one row to another.
-import ./bits { Count, Orbital, Word }
-import ./moves { Arrangement, Hop, Move, Spin }
+// Applies the moves whose electrons all have one spin, which is the up spin of the space given
+// here.
+//
+// Lifting particles out of a word leaves a core. Any two words that share a core are a move apart,
+// so a core's words in one block make a dense tile.
+import hint
+import parallel
+import ./bits { Word }
+import ./panels { lanes }
+import ./same_spin_weights { Weights }
 import ./space { Block, Space }
-import ./symmetry { Label, Orbitals }
+import ./symmetry { Label }
+import ./tiles { Member, Strip, max_depth }
 
-// Neighboring rows draw on many of the same rows, so doing this many together saves cache misses.
-const max_batch_rows = 128
+part same_spin_in_place
 
-// The sums for this many columns fit in registers.
-const strip_width = 32
+// A panel has this many lanes.
+pub const panel_width = max_depth * lanes
 
-// A row's moves lead away from it, and the ones that it needs are their reverses, which lead to it.
-// So these tables hold, under each move, the weight of its reverse. A double that has a stay goes
-// in `stays`, which has an item for each hop and each orbital.
-pub type SameSpin { orbital_count: Count, singles: List<F64>, stays: List<F64>, doubles: List<F64> }
+// This many panels of columns are worked on at once, before their sums are copied to the output.
+const wave_panels = 16
 
-// A row to add, given by where it starts in the vector.
-data Term { source: Size = 0, weight: F64 = 0.0 }
+// Among this many rows, tiles are sorted by their size, which makes the branches predictable.
+const window_rows = 256
 
-// `spin` is what the caller calls the electrons that `space` has as its up ones.
-pub fn SameSpin.new(space: Space, spin: Spin, weight: fn(Move) -> F64) -> SameSpin {
+// The tiles of one block, which are listed once so that they can be applied to many panels.
+pub type Tiles { heads: List<Head> = [], members: List<Member> = [] }
+
+data Head { table: Label, size: u16 }
+
+// Whether a space's rows fill enough panels to share among the cores, and its tiles would take only
+// a fraction of a vector's memory.
+pub fn is_worth_listing(space: Space, weights: Weights) -> Bool {
+  pairs = weights.particles * (weights.particles - 1) / 2
+  members_per_row = if weights.lifted == 1 { weights.particles } else { pairs }
+  space.size / max(space.row_count(), 1) >= max(4 * panel_width, 6 * members_per_row)
+}
+
+// Lists the tiles of each block.
+pub fn list_tiles(space: Space, weights: Weights) -> List<Tiles> {
+  parallel.filled_by(space.blocks.size, label => Tiles.new(space, weights, Label(label)))
+}
+
+fn Tiles.new(space: Space, weights: Weights, label: Label) -> Tiles {
+  var listed = Tiles {}
+  if space.blocks[label].is_empty() { return listed }
+  var cores = List<(Int, Word, Head)>(), slots = slots_for(weights)
+  each_core(space, weights, label, (core, table) => {
+    count = find_slots(weights, core, table, edit slots)
+    if count == 0 { return }
+    row = member_of(space, weights, core, table, slots[0]).row()
+    cores.push((row / window_rows * 65_536 + count, core, Head { table, size: u16(count) }))
+  })
+
+  cores.sort_by_int(((order, _, _)) => order)
+  listed.heads = cores.map(((_, _, head)) => head)
+  listed.members.reserve(listed.heads.sum(head => Int(head.size)))
+  for (_, core, head) in cores {
+    count = find_slots(weights, core, head.table, edit slots)
+    for slot in slots[..count] {
+      listed.members.push(member_of(space, weights, core, head.table, slot))
+    }
+  }
+
+  listed
+}
+
+// Visits each core, with the label of the places that complete it to a word of the block. Cores
+// that come together share many of their words, which are then in the cache.
+inline fn each_core(space: Space, weights: Weights, label: Label, visit: fn(Word, Label)) {
   orbitals = space.ranking.orbitals
-  all = bits.below(orbitals.size)
-  var table = SameSpin {
-    orbital_count: orbitals.size,
-    singles: List.filled(orbitals.size.pow(2), 0.0),
-    stays: List.filled(orbitals.size.pow(3), 0.0),
-    doubles: List.filled(if space.up < 2 { 0 } else { pair_count(orbitals.size).pow(2) }, 0.0),
-  }
-
-  orbitals.each_hop_changing(0, spin, all, all, hop => {
-    table.singles[orbitals.hop_at(hop)] = weight(:single(hop.reversed()))
-  })
-
-  if space.up >= 2 {
-    table.weigh_stays(orbitals, spin, weight)
-    table.weigh_doubles(orbitals, spin, weight)
-  }
-
-  table
-}
-
-fn SameSpin.weigh_stays(edit self, orbitals: Orbitals, spin: Spin, weight: fn(Move) -> F64) {
-  all = bits.below(orbitals.size)
-  orbitals.each_hop_changing(0, spin, all, all, hop => {
-    back = hop.reversed()
-    for orbital, edit entry in @stays.chunk(orbitals.hop_at(hop), orbitals.size) {
-      // A pair of stays counts once, under the lower of them.
-      if orbital == hop.from or orbital == hop.to or (hop.is_stay() and orbital < hop.from) {
-        continue
-      }
-
-      stay = Hop { spin, from: orbital, to: orbital }
-      entry = weight(if back.from < orbital { :double(back, stay) } else { :double(stay, back) })
-    }
+  var previous: Word = 0, table = label ^ orbitals.label_of_word(weights.flip)
+  bits.each_word(orbitals.size, weights.particles - weights.lifted, core => {
+    table ^= orbitals.label_of_word(core ^ previous)
+    previous = core
+    visit(core, table)
   })
 }
 
-fn SameSpin.weigh_doubles(edit self, orbitals: Orbitals, spin: Spin, weight: fn(Move) -> F64) {
-  all = bits.below(orbitals.size)
-  for from in 0..orbitals.size {
-    for to in 0..orbitals.size {
-      if from == to { continue }
-      first = Hop { spin, from, to }
-      others = all & ~bits.only(from) & ~bits.only(to)
-      (origins, ends) = (others & bits.above(from), others & bits.above(to))
-      orbitals.each_hop_changing(orbitals.change_of(first), spin, origins, ends, second => {
-        if second.is_stay() { return }
-        @doubles[@double_at(first, second)] = weight(Move.double(first, second).reversed())
-      })
-    }
-  }
+fn slots_for(weights: Weights) -> List<u16> {
+  List.filled((weights.tables.map(table => table.places.size).max() else 0) + 1, u16(0))
 }
 
-// Adds to `output`, which holds whole rows of one block, from `first_row` on.
-pub fn SameSpin.add(
-  self,
-  space: Space,
-  label: Label,
-  first_row: Int,
-  input: [F64],
-  edit output: [F64],
-) {
-  (electrons, holes) = (space.up, @orbital_count - space.up)
-  most_terms = 1 + electrons * holes + pair_count(electrons) * pair_count(holes)
-  columns = space.blocks[label].columns
-  batch_rows = if columns < strip_width { 1 } else { min(output.size / columns, max_batch_rows) }
-  var terms = List.filled(batch_rows * most_terms, Term {})
-  @add_rows(space, label, first_row, batch_rows, input, edit output, edit terms)
-}
-
-simd fn SameSpin.add_rows(
-  self,
-  space: Space,
-  label: Label,
-  first_row: Int,
-  batch_rows: Size,
-  input: [F64],
-  edit output: [F64],
-  edit terms: [Term],
-) {
-  require 1 <= batch_rows <= max_batch_rows
-  claim never allocates
-
-  columns = space.blocks[label].columns
-  rows = output.size / columns
-  var starts = [0; max_batch_rows + 1]
-  for first in 0..rows by batch_rows {
-    count = min(batch_rows, rows - first)
-    for row in 0..count {
-      word = space.ranking.word_at(space.up, label, first_row + first + row)
-      starts[row + 1] = starts[row] + @list_terms(space, label, word, edit terms[starts[row]..])
-    }
-
-    edit batch = output[first * columns..(first + count) * columns]
-    if columns >= strip_width {
-      add_terms<strip_width>(terms, starts[..count + 1], columns, input, edit batch)
-    } else if columns >= 4 {
-      add_terms<4>(terms, starts[..count + 1], columns, input, edit batch)
-    } else {
-      add_terms<1>(terms, starts[..count + 1], columns, input, edit batch)
-    }
+// Lists the places that a core leaves free, and returns how many there are.
+inline fn find_slots(weights: Weights, core: Word, table: Label, edit slots: [u16]) -> Size {
+  var count = 0
+  for slot, place in weights.tables[table].places {
+    slots[count] = u16(slot)
+    count += Int(place.orbitals & core == 0)
   }
-}
-
-// Lists the terms of one word's row, and returns how many there are.
-inline fn SameSpin.list_terms(
-  self,
-  space: Space,
-  label: Label,
-  word: Word,
-  edit terms: [Term],
-) -> Int {
-  orbitals = space.ranking.orbitals
-  block = space.blocks[label]
-  var count = 0, own_weight = 0.0
-  bits.each_orbital(word, orbital => {
-    own_weight += @hop_weight(orbitals, word, Hop { spin: :up, from: orbital, to: orbital })
-  })
-
-  if own_weight != 0.0 {
-    terms[0] = Term { source: row_start(space, block, word), weight: own_weight }
-    count = 1
-  }
-
-  orbitals.each_move_of_spin(Arrangement { up: word, down: 0 }, :up, (move, end) => {
-    weight = match move {
-      :single(hop) => @hop_weight(orbitals, word, hop)
-      :double(first, second) => @doubles[@double_at(first, second)]
-    }
-
-    if weight == 0.0 { return }
-    terms[count] = Term {
-      source: row_start(space, block, end.arrangement.up),
-      weight: weight * end.sign.factor(),
-    }
-
-    count += 1
-  })
 
   count
 }
 
-// A hop's own weight, and that of each double in which another of the word's electrons stays.
-inline fn SameSpin.hop_weight(self, orbitals: Orbitals, word: Word, hop: Hop) -> F64 {
-  var weight = @singles[orbitals.hop_at(hop)]
-  stays = @stays.chunk(orbitals.hop_at(hop), orbitals.size)
-  bits.each_orbital(word, orbital => { weight += stays[orbital] })
-  weight
+inline fn member_of(space: Space, weights: Weights, core: Word, table: Label, slot: u16) -> Member {
+  (place, electrons) = (weights.tables[table].places[slot], core ^ weights.flip)
+  Member.new(
+    space.row_of(electrons ^ place.orbitals),
+    slot,
+    (electrons & place.passed).count_ones(),
+  )
 }
 
-inline fn row_start(space: Space, block: Block, word: Word) -> Int {
-  (_, row) = space.ranking.rank(word)
-  block.start + row * block.columns
+// Both panels have `panel_width` lanes for each word.
+simd fn Tiles.add(self, weights: Weights, panel: [F64], edit sums: [F64]) {
+  claim never allocates
+
+  hint.no_inline()
+  strip = Strip<lanes>.new(panel_width, last: panel_width - lanes, overlap: 0)
+  var rest = @members[..]
+  for head in @heads {
+    members = rest[..head.size]
+    rest = rest[head.size..]
+    tiles.add<max_depth, lanes>(
+      strip,
+      weights.tables[head.table],
+      members,
+      members,
+      panel,
+      edit sums,
+    )
+  }
 }
 
-// Goes across the rows a strip of `width` columns at a time, whose sums stay in registers.
-simd fn add_terms<width>(
-  terms: [Term],
-  starts: [Int],
+// Overwrites a block of the output, for a spin that picks the row.
+pub fn Tiles.move_between_rows(
+  self,
+  weights: Weights,
   columns: Size,
   input: [F64],
   edit output: [F64],
 ) {
-  require columns >= width
+  rows = input.size / columns
+  var wave = List.filled_by(min(wave_panels, columns.ceil_div(panel_width)), _ => List<F64>())
+  for done in 0..columns by wave_panels * panel_width {
+    count = min(wave_panels * panel_width, columns - done)
+    wave[..count.ceil_div(panel_width)].parallel_each((number, edit sums) => {
+      first = done + number * panel_width
+      var panel = List.filled(rows * panel_width, 0.0)
+      copy_columns(input[first..], columns, min(panel_width, columns - first), edit panel)
+      sums.clear()
+      sums.grow_to(panel.size, 0.0)
+      @add(weights, panel, edit sums)
+    })
 
-  for done in 0..columns by width {
-    // The last strip overlaps the one before it, so that it's as wide as the others.
-    strip = min(done, columns - width)
-    for row in 0..starts.size - 1 {
-      var sums = [0.0; width]
-      for term in terms[starts[row]..starts[row + 1]] {
-        source = input[term.source + strip..][..width]
-        for lane in 0..width { sums[lane] += term.weight * source[lane] }
-      }
+    output.parallel_chunks(rows.ceil_div(wave_panels) * columns, (start, edit part) => {
+      copy_sums(wave, start / columns, weights.divisor, columns, count, edit part[done..])
+    })
+  }
+}
 
-      edit target = output[row * columns + strip..][..width]
-      for lane in 0..width {
-        target[lane] += if strip + lane >= done { sums[lane] } else { 0.0 }
+simd fn copy_columns(input: [F64], stride: Size, count: Size, edit panel: [F64]) {
+  for row in 0..panel.size / panel_width {
+    // The rows are too far apart for the processor to see what's coming.
+    for offset in 0..=panel_width by lanes { input.prefetch((row + 16) * stride + offset) }
+    amplitudes = input[row * stride..][..count]
+    for lane, edit item in panel[row * panel_width..][..count] { item = amplitudes[lane] }
+  }
+}
+
+simd fn copy_sums(
+  wave: [List<F64>],
+  first_row: Size,
+  divisor: F64,
+  stride: Size,
+  count: Size,
+  edit output: [F64],
+) {
+  for row in 0..output.size.ceil_div(stride) {
+    for first in 0..count by panel_width {
+      sums = wave[first / panel_width].chunk(first_row + row, panel_width)
+      for lane, edit item in output[row * stride + first..][..min(panel_width, count - first)] {
+        item = sums[lane] / divisor
       }
     }
   }
 }
 
-inline fn SameSpin.double_at(self, first: Hop, second: Hop) -> Int {
-  pair_at(first.from, second.from) * pair_count(@orbital_count) + pair_at(first.to, second.to)
+// Adds to some whole rows of the output, for a spin that picks the column. `input` has the same
+// rows.
+pub fn Tiles.move_within_rows(
+  self,
+  weights: Weights,
+  columns: Size,
+  input: [F64],
+  edit output: [F64],
+) {
+  var panel = List.filled(columns * panel_width, 0.0)
+  var sums = List.filled(columns * panel_width, 0.0)
+  for band in 0..input.size.ceil_div(panel.size) {
+    if band > 0 { sums.fill(0.0) }
+    copy_rows(input.chunk_up_to(band, panel.size), columns, edit panel)
+    @add(weights, panel, edit sums)
+    add_rows(sums, weights.divisor, columns, edit output.chunk_up_to(band, panel.size))
+  }
 }
 
-inline fn pair_at(lower: Orbital, higher: Orbital) -> Int { pair_count(higher) + lower }
+simd fn copy_rows(band: [F64], columns: Size, edit panel: [F64]) {
+  hint.no_inline()
+  for first in 0..band.size / columns by lanes {
+    panels.each_column(starts_of(first, band.size, columns), columns, band, (column, vector) => {
+      edit items = panel[column * panel_width + first..column * panel_width + first + lanes]
+      for lane in 0..lanes { items[lane] = vector[lane] }
+    })
+  }
+}
 
-inline fn pair_count(items: Count) -> Int { items * (items - 1) / 2 }
+simd fn add_rows(sums: [F64], divisor: F64, columns: Size, edit band: [F64]) {
+  hint.no_inline()
+  rows = band.size / columns
+  for first in 0..rows by lanes {
+    panels.add_columns(
+      starts_of(first, band.size, columns),
+      min(lanes, rows - first),
+      columns,
+      edit band,
+      column => {
+        var vector = [0.0; lanes]
+        items = sums[column * panel_width + first..column * panel_width + first + lanes]
+        for lane in 0..lanes { vector[lane] = items[lane] / divisor }
+        vector
+      },
+    )
+  }
+}
+
+// A lane that's past the end of the band repeats its last row.
+inline fn starts_of(first_row: Size, band_size: Size, columns: Size) -> panels.Starts {
+  var starts = [Size(0); lanes]
+  for lane in 0..lanes {
+    starts[lane] = min((first_row + lane) * columns, band_size - columns)
+  }
+
+  starts
+}

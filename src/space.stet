@@ -138,6 +138,10 @@ internal inline fn Space.row_of(self, word: Word) -> Int {
   row
 }
 
+internal fn Space.row_count(self) -> Int {
+  @blocks.sum(block => if block.is_empty() { 0 } else { block.rows })
+}
+
 // Each block of the result is the transpose of one of this space's.
 internal fn Space.with_spins_swapped(self) -> Space {
   Space.new(@ranking.orbitals, @down, @up, @label) catch _ {

@@ -1,0 +1,172 @@
+// Keeps the weights of one spin's singles and doubles, as a single kind of move.
+//
+// That move lifts one or two particles out of a place and puts them down in another. The particles
+// are the electrons, unless the spin has far fewer holes, which are then cheaper to move.
+import ./bits { Count, Orbital, Word }
+import ./moves { Hop, Move, Spin }
+import ./symmetry { Label, Orbitals }
+
+// XOR with `flip` turns a word into its particles, and back. There's a table for each label that a
+// place can have, and its weights are all `divisor` times too large.
+pub data Weights { particles: Count, lifted: Count, flip: Word, tables: List<Table>, divisor: F64 }
+
+// `items[from * places.size + to]` is the weight for going from one of the places to another.
+pub data Table { places: List<Place>, items: List<F64> }
+
+// Putting particles in a place flips the sign for each electron in `passed`.
+pub data Place { orbitals: Word, passed: Word }
+
+// Returns none if the spin has no move that has a weight.
+pub fn Weights.new(
+  orbitals: Orbitals,
+  electrons: Count,
+  spin: Spin,
+  weight: fn(Move) -> F64,
+) -> Weights? {
+  if electrons == 0 { return none }
+  holes = orbitals.size - electrons
+  moves_holes = 0 < 2 * holes < electrons
+  (particles, flip) = if moves_holes {
+    (holes, bits.below(orbitals.size))
+  } else {
+    (electrons, Word(0))
+  }
+
+  var tables = [List<Table>(), List<Table>()]
+  for lifted in 1..=min(electrons, 2) {
+    tables[lifted - 1] = tables_of(orbitals, lifted, (from, to) => {
+      if moves_holes { weigh(to, from, spin, weight) } else { weigh(from, to, spin, weight) }
+    })
+  }
+
+  var singles = replace(edit tables[0], []), doubles = replace(edit tables[1], []), divisor = 1.0
+  if moves_holes {
+    restate_for_holes(orbitals, holes, edit singles, doubles)
+    divisor = F64(holes)
+  }
+
+  if particles < 2 or are_zero(doubles) {
+    if are_zero(singles) { return none }
+    return Weights { particles, lifted: 1, flip, tables: singles, divisor }
+  }
+
+  // A single is a double in which any one of the other particles stays, so this counts it once for
+  // each of those. Dividing the sums afterward, and not the weights now, keeps whole numbers exact.
+  divisor *= F64(particles - 1)
+  scale(edit doubles, divisor)
+  each_single(singles, (from, to, label, at) => {
+    each_other(orbitals, from | to, stay => {
+      found = with_stay(orbitals, doubles, from, to, stay)
+      doubles[found.label].items[found.at] += found.sign * singles[label].items[at]
+    })
+  })
+
+  Weights { particles, lifted: 2, flip, tables: doubles, divisor }
+}
+
+fn tables_of(orbitals: Orbitals, lifted: Count, weight: fn(Word, Word) -> F64) -> List<Table> {
+  var places = List.filled(orbitals.label_limit(), List<Place>())
+  for high in 0..orbitals.size {
+    if lifted == 1 {
+      places[orbitals.label(high)].push(Place {
+        orbitals: bits.only(high),
+        passed: bits.below(high),
+      })
+
+      continue
+    }
+
+    for low in 0..high {
+      pair = bits.only(low) | bits.only(high)
+      places[orbitals.label_of_word(pair)].push(Place {
+        orbitals: pair,
+        passed: bits.between(low, high),
+      })
+    }
+  }
+
+  places.map(own => Table {
+    places: own,
+    items: List.filled_by(
+      own.size * own.size,
+      at => weight(own[at / own.size].orbitals, own[at % own.size].orbitals),
+    ),
+  })
+}
+
+// The weight for moving electrons from one place to another.
+fn weigh(from: Word, to: Word, spin: Spin, weight: fn(Move) -> F64) -> F64 {
+  low = Hop { spin, from: from.trailing_zeros(), to: to.trailing_zeros() }
+  high = Hop { spin, from: from.bit_width() - 1, to: to.bit_width() - 1 }
+  if low == high { return weight(:single(low)) }
+  if low.from != high.to and high.from != low.to { return weight(:double(low, high)) }
+
+  // One electron stays, and the other crosses it.
+  0.0 - weight(:double(Hop { ..low, to: high.to }, Hop { ..high, to: low.to }))
+}
+
+// An electron stays wherever a hole doesn't. So each single takes on the weights of all its stays,
+// and the doubles take back those that are holes. It leaves the singles `holes` times too large.
+fn restate_for_holes(orbitals: Orbitals, holes: Count, edit singles: [Table], doubles: [Table]) {
+  when_full = trace_of(singles) + trace_of(doubles)
+  before = copy singles
+  each_single(before, (from, to, label, at) => {
+    var total = before[label].items[at]
+    each_other(orbitals, from | to, stay => {
+      found = with_stay(orbitals, doubles, from, to, stay)
+      total += found.sign * doubles[found.label].items[found.at]
+    })
+
+    singles[label].items[at] = (if from == to { when_full } else { 0.0 }) - F64(holes) * total
+  })
+}
+
+// Visits the two places of each single, along with its table and where it is in that.
+inline fn each_single(singles: [Table], visit: fn(Word, Word, Size, Size)) {
+  for label, table in singles {
+    for row, from in table.places {
+      for column, to in table.places {
+        visit(from.orbitals, to.orbitals, label, row * table.places.size + column)
+      }
+    }
+  }
+}
+
+inline fn each_other(orbitals: Orbitals, used: Word, visit: fn(Orbital)) {
+  bits.each_orbital(bits.below(orbitals.size) & ~used, visit)
+}
+
+data Entry { label: Label, at: Size, sign: F64 }
+
+// Finds the double that a single makes with a stay.
+fn with_stay(orbitals: Orbitals, doubles: [Table], from: Word, to: Word, stay: Orbital) -> Entry {
+  still = bits.only(stay)
+  label = orbitals.label_of_word(from | still)
+  table = doubles[label]
+  Entry {
+    label,
+    at: table.slot_of(from | still) * table.places.size + table.slot_of(to | still),
+    sign: if (from < still) == (to < still) { 1.0 } else { -1.0 },
+  }
+}
+
+fn Table.slot_of(self, orbitals: Word) -> Size {
+  @places.partition_point(place => place.orbitals < orbitals)
+}
+
+fn trace_of(tables: [Table]) -> F64 {
+  var total = 0.0
+  for table in tables {
+    for slot in 0..table.places.size { total += table.items[slot * table.places.size + slot] }
+  }
+
+  total
+}
+
+fn are_zero(tables: [Table]) -> Bool { tables.all(table => table.items.all(item => item == 0.0)) }
+
+fn scale(edit tables: [Table], factor: F64) {
+  for edit table in tables {
+    for edit item in table.items { item *= factor }
+  }
+}

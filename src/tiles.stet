@@ -1,0 +1,121 @@
+// The inner loop of the moves of one spin. A tile is a dense piece of their matrix, in which each
+// source adds to each target. So its sums stay in registers, and each load is used several times.
+import cpu/simd512
+import ./same_spin_weights { Table }
+
+// The sums for this many targets, and this many vectors of each, fit in the registers.
+const max_height = 8
+pub const max_depth = 3
+
+const signs = [1.0, -1.0]
+
+// A source or a target. It has a row, a slot in a table and a sign, which share one number so that
+// they take one load.
+pub type Member { packed: u64 }
+
+// The columns that a tile is applied to, as vectors of `width` lanes. Rows start `stride` apart.
+// The last vector starts at `last`, and `last_signs` has zeros where it overlaps columns that are
+// done.
+pub type Strip<width> { stride: Size, last: Size, last_signs: [[F64; width]; 2] }
+
+pub inline fn Member.new(row: Size, slot: u16, electrons_passed: Size) -> Member {
+  Member { packed: (u64(row) << 17) | (u64(electrons_passed % 2) << 16) | u64(slot) }
+}
+
+pub inline fn Member.row(self) -> Size { Int(@packed >> 17) }
+
+pub inline fn Member.counted_from(self, first_row: Size) -> Member {
+  Member { packed: @packed - (u64(first_row) << 17) }
+}
+
+inline fn Member.slot(self) -> Size { Int(@packed & 0xffff) }
+
+inline fn Member.sign_bit(self) -> Size { Int((@packed >> 16) & 1) }
+
+pub inline fn Strip.new(stride: Size, last: Size, overlap: Size) -> Strip<width> {
+  var last_signs = [[0.0; width]; 2]
+  for lane in overlap..width { (last_signs[0][lane], last_signs[1][lane]) = (1.0, -1.0) }
+  Strip { stride, last, last_signs }
+}
+
+// Adds `depth` vectors of each source's row of `input` to each target's row of `output`.
+pub inline fn add<depth, width>(
+  strip: Strip<width>,
+  table: Table,
+  targets: [Member],
+  sources: [Member],
+  input: [F64],
+  edit output: [F64],
+) {
+  var rest = targets
+  while not rest.is_empty() {
+    // A short piece is slow, so the last two are evened out.
+    height = if max_height < rest.size <= max_height + 4 {
+      rest.size / 2
+    } else {
+      min(rest.size, max_height)
+    }
+
+    match height {
+      1 => add_piece<1, depth, width>(strip, table, rest, sources, input, edit output)
+      2 => add_piece<2, depth, width>(strip, table, rest, sources, input, edit output)
+      3 => add_piece<3, depth, width>(strip, table, rest, sources, input, edit output)
+      4 => add_piece<4, depth, width>(strip, table, rest, sources, input, edit output)
+      5 => add_piece<5, depth, width>(strip, table, rest, sources, input, edit output)
+      6 => add_piece<6, depth, width>(strip, table, rest, sources, input, edit output)
+      7 => add_piece<7, depth, width>(strip, table, rest, sources, input, edit output)
+      else => add_piece<max_height, depth, width>(strip, table, rest, sources, input, edit output)
+    }
+
+    rest = rest[height..]
+  }
+}
+
+inline fn add_piece<height, depth, width>(
+  strip: Strip<width>,
+  table: Table,
+  targets: [Member],
+  sources: [Member],
+  input: [F64],
+  edit output: [F64],
+) {
+  require targets.size >= height, (depth - 2) * width <= strip.last < depth * width
+
+  simd512.enable()
+  (stride, last, items, slot_count) =
+    (strip.stride, strip.last, table.items[..], u16(table.places.size))
+  var sums = [[0.0; width]; height * depth], slots = [0; height]
+  for target in 0..height { slots[target] = targets[target].slot() }
+  for source in sources {
+    var amplitudes = [[0.0; width]; depth]
+    (start, sign) = (source.row() * stride, signs[source.sign_bit()])
+    row = input[start..start + last + width]
+    for vector in 0..depth {
+      first = if vector == depth - 1 { last } else { vector * width }
+      for lane in 0..width { amplitudes[vector][lane] = row[first + lane] * sign }
+    }
+
+    weights = items.chunk(source.slot(), slot_count)
+    for target in 0..height {
+      weight = weights[slots[target]]
+      for vector in 0..depth {
+        at = target * depth + vector
+        for lane in 0..width {
+          sums[at][lane] = weight.mul_add(amplitudes[vector][lane], sums[at][lane])
+        }
+      }
+    }
+  }
+
+  for target in 0..height {
+    (start, sign_bit) = (targets[target].row() * stride, targets[target].sign_bit())
+    edit row = output[start..start + last + width]
+    for vector in 0..depth {
+      first = if vector == depth - 1 { last } else { vector * width }
+      for lane in 0..width {
+        sign = if vector == depth - 1 { strip.last_signs[sign_bit][lane] } else { signs[sign_bit] }
+        row[first + lane] = sums[target * depth + vector][lane].mul_add(sign, row[first + lane])
+      }
+    }
+  }
+}
