@@ -7,7 +7,7 @@ import parallel
 import cpu/simd512
 import ./bits { Word, max_orbitals }
 import ./column_hops { ColumnHops, Group, Shape, column_of, max_targets, sign_bit_of }
-import ./moves { Hop, Move, Spin }
+import ./moves { Hop }
 import ./panels { Starts, Vector, lanes }
 import ./space { Block, Space }
 import ./symmetry { Label, Orbitals }
@@ -49,21 +49,16 @@ data Task {
   input: [F64],
 }
 
-// `row_spin` is what the caller calls the electrons that `space` has as its up ones.
-pub fn MixedSpin.new(space: Space, row_spin: Spin, weight: fn(Move) -> F64) -> MixedSpin {
+// `weight` is given a row hop and a column hop.
+pub fn MixedSpin.new(space: Space, weight: fn(Hop, Hop) -> F64) -> MixedSpin {
   var changes = List<Change>()
   if space.up == 0 or space.down == 0 { return MixedSpin { changes } }
   swapped = space.with_spins_swapped()
   for number in 0..space.blocks.size {
-    (weighed, groups) = Change.new(space.ranking.orbitals, Label(number), (row, column) => {
-      (up, down) = if row_spin is :up { (row, column) } else { (column, row) }
-      weight(:double(Hop { ..up, spin: :up }, Hop { ..down, spin: :down }))
-    })
-
+    (weighed, groups) = Change.new(space.ranking.orbitals, Label(number), weight)
     if groups.is_empty() { continue }
     columns = parallel.filled_by(space.blocks.size, label => {
-      is_linked = not space.blocks[label].is_empty() and not space.blocks[label ^ number].is_empty()
-      needed = groups[..if is_linked { groups.size } else { 0 }]
+      needed = groups[..if space.are_linked(Label(label), Label(number)) { groups.size } else { 0 }]
       ColumnHops.new(swapped, Label(label) ^ space.label, needed)
     })
 
@@ -100,7 +95,7 @@ fn Change.new(
 
   // If few hops have a weight, tiles with several targets would be mostly zeros.
   is_sparse = 4 * sources.sum(word => word.count_ones()) < hops.size
-  groups = split_labels(orbitals, if is_sparse { 1 } else { max_targets }).map(targets => {
+  groups = orbitals.split_labels(if is_sparse { 1 } else { max_targets }).map(targets => {
     var group = Group { targets, sources: 0, slots: [0; max_orbitals] }
     bits.each_orbital(targets, to => { group.sources |= sources[to] })
     for from in 0..orbitals.size {
@@ -124,21 +119,6 @@ fn Change.push(edit self, hop: Hop, line: [F64]) {
   })
 
   @weights.extend(line)
-}
-
-// Divides the orbitals of each label evenly, into sets of up to `most`.
-fn split_labels(orbitals: Orbitals, most: Size) -> List<Word> {
-  var sets = List<Word>()
-  for label in 0..orbitals.label_limit() {
-    var rest = orbitals.having(Label(label))
-    for left in reverse 1..=rest.count_ones().ceil_div(most) {
-      before = rest
-      for _ in 0..before.count_ones().ceil_div(left) { rest &= rest - 1 }
-      sets.push(before ^ rest)
-    }
-  }
-
-  sets
 }
 
 // Adds to `output`, which holds whole rows of one block, from `first_row` on.

@@ -5,11 +5,13 @@
 // transposed, and they run on a space whose spins are swapped.
 import parallel
 import ./mixed_spin { MixedSpin }
-import ./moves { Move, Spin }
-import ./same_spin { Tiles, panel_width }
+import ./moves { Hop, Move, Spin }
+import ./same_spin { Tiles }
 import ./same_spin_weights { Weights }
 import ./space { Space }
 import ./symmetry { Label }
+import ./tall_mixed_spin { TallMixedSpin }
+import ./tiles { panel_width }
 
 // Most jobs have this many rows. A job has its own scratch space and writes only its own rows, so
 // the result doesn't depend on the number of cores.
@@ -31,8 +33,11 @@ pub type Operator {
   row_tiles: List<Tiles>,
   column_weights: Weights?,
   column_tiles: List<Tiles>,
-  mixed_spin: MixedSpin,
+  mixed: Mixed,
 }
+
+// The two ways to apply the doubles that move an electron of each spin.
+type Mixed = general(MixedSpin) | tall(TallMixedSpin)
 
 pub data WrongSize { expected: Int, input: Size, output: Size }
 
@@ -79,8 +84,20 @@ fn Operator.by_rows(
     column_tiles = same_spin.list_tiles(space.with_spins_swapped(), weights)
   }
 
-  mixed_spin = MixedSpin.new(space, row_spin, weight)
-  Operator { space, original, row_weights, row_tiles, column_weights, column_tiles, mixed_spin }
+  mixed = Mixed.new(space, (row, column) => {
+    (up, down) = if row_spin is :up { (row, column) } else { (column, row) }
+    weight(:double(Hop { ..up, spin: :up }, Hop { ..down, spin: :down }))
+  })
+
+  Operator { space, original, row_weights, row_tiles, column_weights, column_tiles, mixed }
+}
+
+fn Mixed.new(space: Space, weight: fn(Hop, Hop) -> F64) -> Mixed {
+  if tall_mixed_spin.suits(space) {
+    :tall(TallMixedSpin.new(space, weight))
+  } else {
+    :general(MixedSpin.new(space, weight))
+  }
 }
 
 // Sets each arrangement's item of `output` to a sum over the moves that lead to it: the move's
@@ -117,8 +134,10 @@ fn Operator.multiply(self, input: [F64], edit output: [F64]) {
       )
     }
 
-    @mixed_spin.add(@space, label, first_row, input, edit rows)
+    if @mixed is :general(mixed) { mixed.add(@space, label, first_row, input, edit rows) }
   })
+
+  if @mixed is :tall(mixed) { mixed.add(@space, input, edit output) }
 }
 
 // This overwrites the output, so it has to come first.

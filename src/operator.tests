@@ -96,6 +96,30 @@ test "wide rows, long jobs and wide labels give the plain version's result" {
   expect_plain_result(space, input, move => scrambled_weight(move, 2))
 }
 
+// An operator only chooses this method for spaces that are too large for the plain version.
+test "the method for tall blocks gives the plain version's result" {
+  space = match each(0..3) {
+    0 => Space.new(Orbitals.unlabeled(11), 5, 1)
+    1 => Space.new(Orbitals.labeled([0, 1, 2, 0, 1, 0, 3, 1, 0]), 4, 2, label: 3)
+    else => Space.new(Orbitals.labeled([0, 1, 0]), 3, 1)
+  }
+
+  var input = List.filled(space.size, 0.0), output = List.filled(space.size, 0.0)
+  for step in 0..12 { input[(space.size - 1) * step / 11] = F64(step + 1) }
+  tall = TallMixedSpin.new(space, (row, column) => {
+    scrambled_weight(:double(row, Hop { ..column, spin: :down }), 4)
+  })
+
+  tall.add(space, input, edit output)
+  expect output == plain_applied(space, input, true, move => {
+    if move is :double(first, second) and first.spin != second.spin {
+      scrambled_weight(move, 4)
+    } else {
+      0.0
+    }
+  })
+}
+
 test "a vector of the wrong size is refused" {
   operator = Operator.new(Space.new(Orbitals.unlabeled(2), 1, 0), _ => 1.0)
   var output = [7.0, 7.0]

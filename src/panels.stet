@@ -90,6 +90,14 @@ inline fn add_square(
   }
 }
 
+// The processor fetches the rest of a long row by itself, once it's being read.
+pub inline fn prefetch_row(amplitudes: [F64], start: Size, columns: Size) {
+  for line in 0..8 {
+    if line * lanes >= columns + lanes - 1 { return }
+    amplitudes.prefetch(start + line * lanes)
+  }
+}
+
 // Three perfect shuffles transpose a square, and each takes one instruction for each row.
 inline fn transposed(square: Square) -> Square { shuffled(shuffled(shuffled(square))) }
 

@@ -111,8 +111,9 @@ pub inline fn Ranking.each<E>(self, electrons: Count, label: Label, visit: fn(Wo
   }
 }
 
-// Returns the word of the next rank, or none after the last.
-pub inline fn Ranking.next(self, word: Word) -> Word? {
+// Returns the word of the next rank, or none after the last. It skips words that are the same in
+// all the orbitals from `changing_from` up.
+pub inline fn Ranking.next(self, word: Word, changing_from: Count = 0) -> Word? {
   // Finds the lowest hole that an electron from below can fill, and packs the others under it.
   var electrons = 0, label: Label = 0
   for orbital in word.trailing_zeros()..@orbitals.size {
@@ -120,7 +121,7 @@ pub inline fn Ranking.next(self, word: Word) -> Word? {
     if bits.has(word, orbital) {
       electrons += 1
       label = rest
-    } else if @counts[rest][electrons - 1][orbital] > 0 {
+    } else if orbital >= changing_from and @counts[rest][electrons - 1][orbital] > 0 {
       lowest = @word_below(orbital, electrons - 1, rest, 0)
       return (word & bits.above(orbital)) | bits.only(orbital) | lowest
     }

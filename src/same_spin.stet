@@ -10,12 +10,9 @@ import ./panels { lanes }
 import ./same_spin_weights { Weights }
 import ./space { Block, Space }
 import ./symmetry { Label }
-import ./tiles { Member, Strip, max_depth }
+import ./tiles { Member, Strip, max_depth, panel_width }
 
 part same_spin_in_place
-
-// A panel has this many lanes.
-pub const panel_width = max_depth * lanes
 
 // This many panels of columns are worked on at once, before their sums are copied to the output.
 const wave_panels = 16
@@ -111,9 +108,11 @@ simd fn Tiles.add(self, weights: Weights, panel: [F64], edit sums: [F64]) {
   for head in @heads {
     members = rest[..head.size]
     rest = rest[head.size..]
+    table = weights.tables[head.table]
     tiles.add<max_depth, lanes>(
       strip,
-      weights.tables[head.table],
+      table.items,
+      u16(table.places.size),
       members,
       members,
       panel,

@@ -92,8 +92,7 @@ simd fn OwnedTile.set(
 
 inline fn prefetch_rows(members: [Member], columns: Size, amplitudes: [F64]) {
   for member in members {
-    start = member.row() * columns
-    for offset in 0..min(columns + lanes - 1, 64) by lanes { amplitudes.prefetch(start + offset) }
+    panels.prefetch_row(amplitudes, member.row() * columns, columns)
   }
 }
 
@@ -131,7 +130,8 @@ simd fn OwnedTile.add_strip<depth, width>(
   overlap = max(first + depth * width - columns, 0)
   tiles.add<depth, width>(
     Strip<width>.new(columns, last: (depth - 1) * width - overlap, overlap: overlap),
-    weights.tables[@table],
+    weights.tables[@table].items,
+    u16(weights.tables[@table].places.size),
     @targets[..@target_count],
     @sources[..@source_count],
     input[first..],

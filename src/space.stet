@@ -138,6 +138,11 @@ internal inline fn Space.row_of(self, word: Word) -> Int {
   row
 }
 
+// Whether there's a block for this label, and for the label after this change.
+internal fn Space.are_linked(self, label: Label, change: Label) -> Bool {
+  not @blocks[label].is_empty() and not @blocks[label ^ change].is_empty()
+}
+
 internal fn Space.row_count(self) -> Int {
   @blocks.sum(block => if block.is_empty() { 0 } else { block.rows })
 }

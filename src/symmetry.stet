@@ -77,6 +77,21 @@ internal inline fn Orbitals.label(self, orbital: Orbital) -> Label { @labels[orb
 
 internal inline fn Orbitals.having(self, label: Label) -> Word { @with_label[label] }
 
+// Divides the orbitals of each label evenly, into sets of up to `most`.
+internal fn Orbitals.split_labels(self, most: Size) -> List<Word> {
+  var sets = List<Word>()
+  for label in 0..@label_limit() {
+    var rest = @having(Label(label))
+    for left in reverse 1..=rest.count_ones().ceil_div(most) {
+      before = rest
+      for _ in 0..before.count_ones().ceil_div(left) { rest &= rest - 1 }
+      sets.push(before ^ rest)
+    }
+  }
+
+  sets
+}
+
 internal inline fn Orbitals.label_of_word(self, word: Word) -> Label {
   claim result == @label_below(word, 64)
 

@@ -1,11 +1,15 @@
 // The inner loop of the moves of one spin. A tile is a dense piece of their matrix, in which each
 // source adds to each target. So its sums stay in registers, and each load is used several times.
+import hint
 import cpu/simd512
-import ./same_spin_weights { Table }
+import ./panels { lanes }
 
 // The sums for this many targets, and this many vectors of each, fit in the registers.
 const max_height = 8
 pub const max_depth = 3
+
+// A panel for these tiles has this many lanes.
+pub const panel_width = max_depth * lanes
 
 const signs = [1.0, -1.0]
 
@@ -19,13 +23,18 @@ pub type Member { packed: u64 }
 pub type Strip<width> { stride: Size, last: Size, last_signs: [[F64; width]; 2] }
 
 pub inline fn Member.new(row: Size, slot: u16, electrons_passed: Size) -> Member {
-  Member { packed: (u64(row) << 17) | (u64(electrons_passed % 2) << 16) | u64(slot) }
+  Member { packed: (u64(row) << 18) | (u64(electrons_passed % 2) << 16) | u64(slot) }
 }
 
-pub inline fn Member.row(self) -> Size { Int(@packed >> 17) }
+pub inline fn Member.row(self) -> Size { Int(@packed >> 18) }
 
 pub inline fn Member.counted_from(self, first_row: Size) -> Member {
-  Member { packed: @packed - (u64(first_row) << 17) }
+  Member { packed: @packed - (u64(first_row) << 18) }
+}
+
+// Adds the rows and the slots, and multiplies the signs. The bit above the sign is spare for that.
+pub inline fn Member.combined(self, other: Member) -> Member {
+  Member { packed: @packed + other.packed }
 }
 
 inline fn Member.slot(self) -> Size { Int(@packed & 0xffff) }
@@ -41,7 +50,8 @@ pub inline fn Strip.new(stride: Size, last: Size, overlap: Size) -> Strip<width>
 // Adds `depth` vectors of each source's row of `input` to each target's row of `output`.
 pub inline fn add<depth, width>(
   strip: Strip<width>,
-  table: Table,
+  table: [F64],
+  table_width: u16,
   targets: [Member],
   sources: [Member],
   input: [F64],
@@ -57,23 +67,46 @@ pub inline fn add<depth, width>(
     }
 
     match height {
-      1 => add_piece<1, depth, width>(strip, table, rest, sources, input, edit output)
-      2 => add_piece<2, depth, width>(strip, table, rest, sources, input, edit output)
-      3 => add_piece<3, depth, width>(strip, table, rest, sources, input, edit output)
-      4 => add_piece<4, depth, width>(strip, table, rest, sources, input, edit output)
-      5 => add_piece<5, depth, width>(strip, table, rest, sources, input, edit output)
-      6 => add_piece<6, depth, width>(strip, table, rest, sources, input, edit output)
-      7 => add_piece<7, depth, width>(strip, table, rest, sources, input, edit output)
-      else => add_piece<max_height, depth, width>(strip, table, rest, sources, input, edit output)
+      1 => add_piece<1, depth, width>(strip, table, table_width, rest, sources, input, edit output)
+      2 => add_piece<2, depth, width>(strip, table, table_width, rest, sources, input, edit output)
+      3 => add_piece<3, depth, width>(strip, table, table_width, rest, sources, input, edit output)
+      4 => add_piece<4, depth, width>(strip, table, table_width, rest, sources, input, edit output)
+      5 => add_piece<5, depth, width>(strip, table, table_width, rest, sources, input, edit output)
+      6 => add_piece<6, depth, width>(strip, table, table_width, rest, sources, input, edit output)
+      7 => add_piece<7, depth, width>(strip, table, table_width, rest, sources, input, edit output)
+      else => add_piece<max_height, depth, width>(
+        strip,
+        table,
+        table_width,
+        rest,
+        sources,
+        input,
+        edit output,
+      )
     }
 
     rest = rest[height..]
   }
 }
 
+// Like `add`, for the first `depth` vectors of two panels.
+pub simd fn add_in_panel<depth>(
+  table: [F64],
+  table_width: u16,
+  targets: [Member],
+  sources: [Member],
+  panel: [F64],
+  edit sums: [F64],
+) {
+  hint.no_inline()
+  strip = Strip<lanes>.new(panel_width, last: (depth - 1) * lanes, overlap: 0)
+  add<depth, lanes>(strip, table, table_width, targets, sources, panel, edit sums)
+}
+
 inline fn add_piece<height, depth, width>(
   strip: Strip<width>,
-  table: Table,
+  table: [F64],
+  table_width: u16,
   targets: [Member],
   sources: [Member],
   input: [F64],
@@ -82,8 +115,7 @@ inline fn add_piece<height, depth, width>(
   require targets.size >= height, (depth - 2) * width <= strip.last < depth * width
 
   simd512.enable()
-  (stride, last, items, slot_count) =
-    (strip.stride, strip.last, table.items[..], u16(table.places.size))
+  (stride, last) = (strip.stride, strip.last)
   var sums = [[0.0; width]; height * depth], slots = [0; height]
   for target in 0..height { slots[target] = targets[target].slot() }
   for source in sources {
@@ -95,7 +127,7 @@ inline fn add_piece<height, depth, width>(
       for lane in 0..width { amplitudes[vector][lane] = row[first + lane] * sign }
     }
 
-    weights = items.chunk(source.slot(), slot_count)
+    weights = table.chunk(source.slot(), table_width)
     for target in 0..height {
       weight = weights[slots[target]]
       for vector in 0..depth {

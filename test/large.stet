@@ -12,6 +12,7 @@ fn main() {
   check(orbital_count: 64, up: 63, down: 62, label_count: 64)
   check(orbital_count: 33, up: 3, down: 1, label_count: 1)
   check(orbital_count: 16, up: 8, down: 2, label_count: 4)
+  check(orbital_count: 19, up: 9, down: 1, label_count: 4)  // Its blocks are tall.
   check(orbital_count: 16, up: 2, down: 9, label_count: 3)
 
   // The operator chooses its methods by a space's shape, so these have all kinds of shapes.

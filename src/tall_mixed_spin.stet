@@ -1,0 +1,396 @@
+// Applies the doubles in which an electron of each spin hops, to blocks that have many short rows.
+// MixedSpin would spend most of its time there on copying rows and weights to its panels.
+//
+// The orbitals are put in small groups, and a pass does the row hops between two of those. The
+// electrons in the other orbitals just watch. Rows that differ only in those spectators have the
+// same hops, so they can be the lanes of a panel, and each row is copied once for a whole pass.
+import hint
+import parallel
+import ./bits { Count, Word }
+import ./moves { Hop }
+import ./panels { Starts, Vector, lanes }
+import ./space { Block, Space }
+import ./symmetry { Label, Orbitals }
+import ./tiles { Member, max_depth, panel_width }
+
+// With larger groups or longer rows, the panels wouldn't stay in the cache.
+const max_group = 5
+const max_columns = 256
+
+// With fewer rows, too few of them would have the same hops.
+const min_rows = 40_000
+
+// Blocks are halved until there are this many jobs, and each has at most this many rows.
+const min_jobs = 4
+const max_job_rows = 64_000
+
+// `column_tiles[label][change]` has the hops that lead to a block's columns, and XOR `change` into
+// their label.
+pub type TallMixedSpin { passes: List<Pass>, column_tiles: List<List<List<Tile>>> }
+
+type Pass { active: Word, routes: List<Route> }
+
+// The row hops from one group to another. There's a table of weights for each label that a column
+// hop can lead to. A slot in it stands for an orbital of the group, and one for the column's
+// electron.
+type Route { from: Word, to: Word, change: Label, tables: List<Table> }
+
+data Table { width: u16, items: List<F64> }
+
+// The hops of one spin that share a core. A tile of each spin combine to make a larger one.
+data Tile { table: Label, targets: List<Member>, sources: List<Member> }
+
+// Owns the rows of a block whose words have `prefix` in the orbitals of `fixed`.
+data Job { label: Label, fixed: Word, prefix: Word, first_row: Size }
+
+// A panel has a plane for each of these words of the active orbitals, and an item in it for each
+// column. The rows of a block start `columns` apart, from `start` on.
+data Planes { words: List<Word>, start: Int, columns: Size }
+
+// The spectators of each lane. `odd` has the orbitals that are above an odd number of them.
+data Batch { size: Size, words: [Word; panel_width], odd: [Word; panel_width] }
+
+data Rows { starts: Starts = [0; lanes], signs: Vector = [0.0; lanes] }
+
+type Scratch {
+  panel: List<F64> = [],
+  sums: List<F64> = [],
+  targets: List<Member>,
+  sources: List<Member>,
+}
+
+pub fn suits(space: Space) -> Bool {
+  size = space.ranking.orbitals.size
+  space.down > 0
+    and size <= 3 * space.up <= 2 * size
+    and space.row_count() >= min_rows
+    and space.blocks.all(block => block.is_empty() or block.columns <= max_columns)
+}
+
+// `weight` is given a row hop and a column hop.
+pub fn TallMixedSpin.new(space: Space, weight: fn(Hop, Hop) -> F64) -> TallMixedSpin {
+  orbitals = space.ranking.orbitals
+  groups = orbitals.split_labels(max_group)
+  var passes = List<Pass>()
+  for at, first in groups {
+    for second in groups[at..] {
+      var routes: List<Route> = [Route.new(orbitals, first, second, weight)]
+      if second != first { routes.push(Route.new(orbitals, second, first, weight)) }
+      routes.retain(route => route.tables.any(table => table.items.any(item => item != 0.0)))
+      if not routes.is_empty() { passes.push(Pass { active: first | second, routes }) }
+    }
+  }
+
+  swapped = space.with_spins_swapped()
+  column_tiles = List.filled_by(
+    space.blocks.size,
+    label => List.filled_by(space.blocks.size, change => {
+      if space.are_linked(Label(label), Label(change)) {
+        column_tiles_of(swapped, Label(label) ^ space.label, Label(change))
+      } else {
+        []
+      }
+    }),
+  )
+
+  TallMixedSpin { passes, column_tiles }
+}
+
+fn Route.new(orbitals: Orbitals, from: Word, to: Word, weight: fn(Hop, Hop) -> F64) -> Route {
+  change = orbitals.label(from.trailing_zeros()) ^ orbitals.label(to.trailing_zeros())
+  tables = List.filled_by(orbitals.label_limit(), label => {
+    (origins, ends) = (orbitals.having(Label(label) ^ change), orbitals.having(Label(label)))
+    width = max_group * ends.count_ones()
+    var items = List.filled(max_group * origins.count_ones() * width, 0.0)
+    orbitals.each_hop_changing(change, :up, from, to, row => {
+      orbitals.each_hop_changing(change, :up, origins, ends, column => {
+        source =
+          max_group * bits.count_below(origins, column.from) + bits.count_below(from, row.from)
+        target = max_group * bits.count_below(ends, column.to) + bits.count_below(to, row.to)
+        items[source * width + target] = weight(row, column)
+      })
+    })
+
+    Table { width: u16(width), items }
+  })
+
+  Route { from, to, change, tables }
+}
+
+// The columns are the up words of `space` that have this label.
+fn column_tiles_of(space: Space, label: Label, change: Label) -> List<Tile> {
+  orbitals = space.ranking.orbitals
+  var found = List<Tile>()
+  for table in 0..space.blocks.size {
+    (from, to) = (orbitals.having(Label(table) ^ change), orbitals.having(Label(table)))
+    if from == 0 or to == 0 { continue }
+    space.ranking.each(space.up - 1, label ^ Label(table), core => {
+      found.push(Tile {
+        table: Label(table),
+        targets: members_of(core, to, max_group, word => space.row_of(word)),
+        sources: members_of(core, from, max_group, word => space.row_of(word)),
+      })
+    })
+  }
+
+  found.filter(tile => not tile.is_empty())
+}
+
+fn Route.row_tiles(self, targets: Planes, sources: Planes) -> List<Tile> {
+  var cores = List<Word>()
+  for word in targets.words {
+    bits.each_orbital(word & @to, orbital => cores.push(word ^ bits.only(orbital)))
+  }
+
+  cores.sort()
+  cores.dedup()
+  cores.filter(core => @from & ~core != 0).map(core => Tile {
+    table: 0,
+    targets: members_of(core, @to, 1, word => targets.first_item_of(word)),
+    sources: members_of(core, @from, 1, word => sources.first_item_of(word)),
+  })
+}
+
+fn Tile.is_empty(self) -> Bool { @targets.is_empty() or @sources.is_empty() }
+
+// Has a member for each of a group's orbitals that completes a core to a word that has an item.
+fn members_of(core: Word, group: Word, slot_step: Size, item_of: fn(Word) -> Int?) -> List<Member> {
+  var members = List<Member>()
+  bits.each_orbital(group & ~core, orbital => {
+    item = item_of(core | bits.only(orbital)) else return
+    slot = u16(slot_step * bits.count_below(group, orbital))
+    members.push(Member.new(item, slot, bits.count_below(core, orbital)))
+  })
+
+  members
+}
+
+fn Planes.first_item_of(self, word: Word) -> Int? {
+  plane = @words.partition_point(other => other < word)
+  if @words.get(plane) == word { plane * @columns } else { none }
+}
+
+fn Planes.panel_size(self) -> Size { @words.size * @columns * panel_width }
+
+pub fn TallMixedSpin.add(self, space: Space, input: [F64], edit output: [F64]) {
+  jobs = jobs_of(space)
+  starts =
+    jobs.map(job => space.blocks[job.label].start + job.first_row * space.blocks[job.label].columns)
+  parallel.parts(edit output, starts + [space.size], (at, edit rows) => {
+    members = List.filled(max_group * space.ranking.orbitals.size, Member.new(0, 0, 0))
+    var scratch = Scratch { targets: members, sources: members }
+    for pass in @passes {
+      @add_pass(space, jobs[at], pass, input, edit rows, edit scratch)
+    }
+  })
+}
+
+fn jobs_of(space: Space) -> List<Job> {
+  size = space.ranking.orbitals.size
+  var free = size, count = space.blocks.count(block => not block.is_empty())
+  while free > 0 and count < max(min_jobs, space.row_count() / max_job_rows) {
+    (free, count) = (free - 1, 2 * count)
+  }
+
+  var jobs = List<Job>()
+  fixed = ~bits.below(free)
+  for label, block in space.blocks {
+    if block.is_empty() { continue }
+    var next: Word? = space.ranking.word_at(space.up, Label(label), 0)
+    while next is some(word) {
+      jobs.push(Job {
+        label: Label(label),
+        fixed,
+        prefix: word & fixed,
+        first_row: space.row_of(word),
+      })
+
+      next = space.ranking.next(word, changing_from: free)
+    }
+  }
+
+  jobs
+}
+
+fn TallMixedSpin.add_pass(
+  self,
+  space: Space,
+  job: Job,
+  pass: Pass,
+  input: [F64],
+  edit output: [F64],
+  edit scratch: Scratch,
+) {
+  (orbitals, change) = (space.ranking.orbitals, pass.routes[0].change)
+  column_tiles = @column_tiles[job.label][change]
+  if column_tiles.is_empty() { return }
+  (to, from) = (space.blocks[job.label], space.blocks[job.label ^ change])
+  watching = bits.below(orbitals.size) & ~pass.active
+  for count in max(1, space.up - watching.count_ones())..=min(space.up, pass.active.count_ones()) {
+    actives = words_by_label(orbitals, pass.active, count)
+    for label, all_spectators in words_by_label(orbitals, watching, space.up - count) {
+      spectators = job.owned(all_spectators, watching)
+      targets = Planes {
+        words: job.owned(actives[label ^ job.label], pass.active),
+        start: -job.first_row * to.columns,
+        columns: to.columns,
+      }
+
+      if spectators.is_empty() or targets.words.is_empty() { continue }
+      sources = Planes {
+        words: actives[label ^ job.label ^ change],
+        start: from.start,
+        columns: from.columns,
+      }
+
+      row_tiles = pass.routes.map(route => route.row_tiles(targets, sources))
+      scratch.panel.grow_to(sources.panel_size(), 0.0)
+      scratch.sums.grow_to(targets.panel_size(), 0.0)
+      var rest = spectators[..]
+      for left in reverse 1..=spectators.size.ceil_div(panel_width) {
+        batch = Batch.new(rest.first_items(rest.size.ceil_div(left).round_up(lanes)))
+        rest = rest[batch.size..]
+        sources.gather(space, batch, input, edit scratch.panel)
+        scratch.sums[..targets.panel_size()].fill(0.0)
+        for at, route in pass.routes {
+          match batch.size.ceil_div(lanes) {
+            1 => scratch.multiply<1>(route, row_tiles[at], column_tiles)
+            2 => scratch.multiply<2>(route, row_tiles[at], column_tiles)
+            else => scratch.multiply<max_depth>(route, row_tiles[at], column_tiles)
+          }
+        }
+
+        targets.scatter(space, batch, scratch.sums, edit output)
+      }
+    }
+  }
+}
+
+// The words that have `count` electrons in `allowed`, in order, in a list for each label.
+fn words_by_label(orbitals: Orbitals, allowed: Word, count: Count) -> List<List<Word>> {
+  var places = List<Word>(), lists = List.filled(orbitals.label_limit(), List<Word>())
+  bits.each_orbital(allowed, orbital => places.push(bits.only(orbital)))
+  bits.each_word(places.size, count, choice => {
+    var word: Word = 0
+    bits.each_orbital(choice, at => { word |= places[at] })
+    lists[orbitals.label_of_word(word)].push(word)
+  })
+
+  lists
+}
+
+// The words of some of the orbitals that are parts of the job's rows.
+fn Job.owned(self, words: [Word], orbitals: Word) -> List<Word> {
+  words.filter(word => word & @fixed == @prefix & orbitals)
+}
+
+fn Batch.new(spectators: [Word]) -> Batch {
+  var batch = Batch {
+    size: spectators.size,
+    words: [spectators[0]; panel_width],
+    odd: [0; panel_width],
+  }
+
+  for lane, word in spectators {
+    batch.words[lane] = word
+    bits.each_orbital(word, orbital => { batch.odd[lane] ^= bits.above(orbital) })
+  }
+
+  batch
+}
+
+// Finds the rows of a plane, and starts to fetch them. Their signs take out the spectators that the
+// active electrons are above, so that a hop doesn't have to count those that it passes.
+fn Planes.rows_of(
+  self,
+  plane: Size,
+  space: Space,
+  batch: Batch,
+  amplitudes: [F64],
+) -> [Rows; max_depth] {
+  hint.no_inline()
+  var found = [Rows {}; max_depth]
+  word = @words.get(plane) else return found
+  for lane in 0..batch.size {
+    start = @start + space.row_of(word | batch.words[lane]) * @columns
+    found[lane / lanes].starts[lane % lanes] = start
+    found[lane / lanes].signs[lane % lanes] =
+      F64(1 - 2 * ((word & batch.odd[lane]).count_ones() % 2))
+    panels.prefetch_row(amplitudes, start, @columns)
+  }
+
+  found
+}
+
+simd fn Planes.gather(self, space: Space, batch: Batch, input: [F64], edit panel: [F64]) {
+  claim never allocates
+
+  hint.no_inline()
+  var next = @rows_of(0, space, batch, input)
+  for plane in 0..@words.size {
+    vectors = replace(edit next, @rows_of(plane + 1, space, batch, input))
+    for at, rows in vectors[..batch.size.ceil_div(lanes)] {
+      edit part = panel[plane * @columns * panel_width + at * lanes..]
+      panels.each_column(rows.starts, @columns, input, (column, vector) => {
+        edit items = part[column * panel_width..column * panel_width + lanes]
+        for lane in 0..lanes { items[lane] = vector[lane] * rows.signs[lane] }
+      })
+    }
+  }
+}
+
+simd fn Planes.scatter(self, space: Space, batch: Batch, sums: [F64], edit output: [F64]) {
+  claim never allocates
+
+  hint.no_inline()
+  var next = @rows_of(0, space, batch, output)
+  for plane in 0..@words.size {
+    vectors = replace(edit next, @rows_of(plane + 1, space, batch, output))
+    for at, rows in vectors[..batch.size.ceil_div(lanes)] {
+      part = sums[plane * @columns * panel_width + at * lanes..]
+      panels.add_columns(
+        rows.starts,
+        min(lanes, batch.size - at * lanes),
+        @columns,
+        edit output,
+        column => {
+          var vector = [0.0; lanes]
+          items = part[column * panel_width..column * panel_width + lanes]
+          for lane in 0..lanes { vector[lane] = items[lane] * rows.signs[lane] }
+          vector
+        },
+      )
+    }
+  }
+}
+
+fn Scratch.multiply<depth>(edit self, route: Route, row_tiles: [Tile], column_tiles: [Tile]) {
+  claim never allocates
+
+  hint.no_inline()
+  for rows in row_tiles {
+    for columns in column_tiles {
+      height = combine(rows.targets, columns.targets, edit @targets)
+      breadth = combine(rows.sources, columns.sources, edit @sources)
+      table = route.tables[columns.table]
+      tiles.add_in_panel<depth>(
+        table.items,
+        table.width,
+        @targets[..height],
+        @sources[..breadth],
+        @panel,
+        edit @sums,
+      )
+    }
+  }
+}
+
+inline fn combine(rows: [Member], columns: [Member], edit members: [Member]) -> Size {
+  for number, row in rows {
+    for at, edit member in members.chunk(number, columns.size) {
+      member = row.combined(columns[at])
+    }
+  }
+
+  rows.size * columns.size
+}
