@@ -17,7 +17,7 @@ pub const max_sums = 21
 const search_length = 512
 
 // Among this many columns, tiles are sorted by their shape, which makes the branches predictable.
-const window_columns = 256
+const window_columns = 128
 
 // A run ends after about this many hops, so that its caller can prefetch a little at a time.
 const run_hops = 200

@@ -15,7 +15,7 @@ import ./tiles { panel_width }
 
 // Most jobs have this many rows. A job has its own scratch space and writes only its own rows, so
 // the result doesn't depend on the number of cores.
-const job_rows = 4 * panel_width
+const job_rows = 2 * panel_width
 
 // Moving rows in place takes this many jobs in all, or one for each block. It's kept low because
 // each of them looks at all of its block's tiles.
