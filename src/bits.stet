@@ -36,7 +36,7 @@ pub inline fn count_below(word: Word, orbital: Orbital) -> Count {
 pub inline fn between(a: Orbital, b: Orbital) -> Word {
   claim every orbital in 0..64 { has_bit(result, orbital) == is_between(orbital, a, b) } by bits
 
-  (below(a) ^ below(b)) & ~(only(a) | only(b))
+  ((only(a) - 1) ^ (only(b) - 1)) & ~(only(a) | only(b))
 }
 
 // Whether there's an electron in `from` that can go to `to`, or stay if they're the same.

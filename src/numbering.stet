@@ -1,7 +1,9 @@
-// Ranks the words that have a given number of electrons, with one lookup for a word's low bits and
-// another for the rest. Ranking takes a step for each electron, and fills these tables.
+// Finds an arrangement's index with two lookups for each word: one for its low bits, and one for
+// the rest. Ranking takes a step for each electron, and fills these tables.
 import ./bits { Count, Word }
+import ./moves { Arrangement }
 import ./ranking { Ranking }
+import ./space { Block }
 import ./symmetry { Label }
 
 const low_bits = 12
@@ -10,45 +12,78 @@ const low_words = 1 << low_bits
 // A larger table would miss the cache, and be no faster than Ranking.
 const max_high_items = 1 << 16
 
-// `high[high_bits * labels + label]` is for the words whose low bits have that label.
-pub type Numbering { labels: Labels, low: [Low; low_words], high: List<High> }
+// `ups[high_bits * labels + label]` is for the up words whose low bits have that label, and `downs`
+// is the same for the down words. Both are empty if the tables aren't worth making.
+pub type Numbering { labels: Labels, low: [Low; low_words], ups: List<High>, downs: List<High> }
 
 type Labels = Int where 1 <= it <= 256
 
+// An item that stands for no word has a number of electrons that nothing matches.
 data Low { rank: u16 = 0, label: Label = 0, electrons: u8 = 255 }
 
-// `label` is the whole word's, and `electrons` is how many its low bits must have.
-data High { rank: u32 = 0, label: Label = 0, electrons: u8 = 254 }
+// `label` is the whole word's, and `electrons` is how many its low bits must have. For an up word,
+// `start` is the first index of row `rank` in a block that has this many `columns`.
+data High {
+  start: Size = 0,
+  columns: u32 = 0,
+  rank: u32 = 0,
+  label: Label = 0,
+  electrons: u8 = 254,
+}
 
-// Returns none if the tables would be too large, or not worth making for this many lookups.
-pub fn Numbering.new(ranking: Ranking, electrons: Count, lookups: Int) -> Numbering? {
+pub fn Numbering.new(
+  ranking: Ranking,
+  up: Count,
+  down: Count,
+  blocks: [Block],
+  size: Int,
+) -> Numbering {
   orbitals = ranking.orbitals
   labels = orbitals.label_limit()
-  high_words = 1 << max(orbitals.size - low_bits, 0)
-  if high_words > min(max_high_items, lookups) / labels { return none }
-
+  high_items = (1 << max(orbitals.size - low_bits, 0)) * labels
   var low = [Low {}; low_words]
-  for word in 0..1 << min(orbitals.size, low_bits) {
+  low_items = 1 << min(orbitals.size, low_bits)
+  if high_items > max_high_items or low_items + high_items > size {
+    return Numbering { labels, low, ups: [], downs: [] }
+  }
+
+  for word in 0..low_items {
     (label, rank) = ranking.rank(Word(word))
     low[word] = Low { rank: u16(rank), label, electrons: u8(word.count_ones()) }
   }
 
-  high = List.filled_by(high_words * labels, at => {
-    word = Word(at / labels) << low_bits
-    below = electrons - word.count_ones()
-    if not 0 <= below <= low_bits { return High {} }
-    (label, rank) = ranking.rank_above(word, below, Label(at % labels))
-    High { rank: u32(rank), label, electrons: u8(below) }
+  ups = List.filled_by(high_items, at => {
+    high = High.new(ranking, up, at / labels, Label(at % labels))
+    block = blocks[high.label]
+    High { ..high, start: block.start + high.rank * block.columns, columns: u32(block.columns) }
   })
 
-  Numbering { labels, low, high }
+  downs = List.filled_by(high_items, at => High.new(ranking, down, at / labels, Label(at % labels)))
+  Numbering { labels, low, ups, downs }
 }
 
-// Returns a word's label and its rank, or none if it has another number of electrons or doesn't fit
-// in the orbitals.
-pub inline fn Numbering.rank(self, word: Word) -> (Label, Int)? {
+fn High.new(ranking: Ranking, electrons: Count, high_bits: Size, low_label: Label) -> High {
+  below = electrons - high_bits.count_ones()
+  if not 0 <= below <= low_bits { return High {} }
+  (label, rank) = ranking.rank_above(Word(high_bits) << low_bits, below, low_label)
+  High { rank: u32(rank), label, electrons: u8(below) }
+}
+
+// Returns none if the arrangement doesn't have the space's counts and `label`, or isn't in the
+// tables.
+pub inline fn Numbering.index_of(self, arrangement: Arrangement, label: Label) -> Int? {
+  (up_low, down_low) =
+    (@low[Int(arrangement.up % low_words)], @low[Int(arrangement.down % low_words)])
+  up = try @ups.get(Int(arrangement.up >> low_bits) * @labels + up_low.label)
+  if up.electrons != up_low.electrons { return none }
+  row_start = up.start + Int(up_low.rank) * up.columns
+  down = try @downs.get(Int(arrangement.down >> low_bits) * @labels + down_low.label)
+  if down.electrons != down_low.electrons or down.label != up.label ^ label { return none }
+  row_start + down_low.rank + down.rank
+}
+
+pub inline fn Numbering.row_of(self, word: Word) -> Int? {
   low = @low[Int(word % low_words)]
-  high = try @high.get(Int(word >> low_bits) * @labels + low.label)
-  if low.electrons != high.electrons { return none }
-  (high.label, Int(low.rank) + high.rank)
+  high = try @ups.get(Int(word >> low_bits) * @labels + low.label)
+  if high.electrons == low.electrons { Int(low.rank) + high.rank } else { none }
 }

@@ -16,8 +16,7 @@ pub type Space {
   pub readonly label: Label,
   internal readonly ranking: Ranking,
   internal readonly blocks: List<Block>,
-  up_numbering: Numbering?,
-  down_numbering: Numbering?,
+  numbering: Numbering,
 }
   claim @ranking.orbitals.is_label_limit(@blocks.size)
   claim have_their_sizes(@blocks, @ranking.orbitals, @up, @down, @label)
@@ -56,9 +55,8 @@ pub fn Space.new(orbitals: Orbitals, up: Size, down: Size, label: Label = 0) -> 
     size = Int.of(i128(size) + i128(rows) * i128(columns)) else fail :too_many_arrangements
   }
 
-  up_numbering = Numbering.new(ranking, up, size)
-  down_numbering = Numbering.new(ranking, down, size)
-  Space { size, up, down, label, ranking, blocks, up_numbering, down_numbering }
+  numbering = Numbering.new(ranking, up, down, blocks, size)
+  Space { size, up, down, label, ranking, blocks, numbering }
 }
 
 // Returns none if the arrangement isn't in this space.
@@ -66,16 +64,10 @@ pub inline fn Space.index_of(self, arrangement: Arrangement) -> Int? {
   claim never allocates
   claim same as Space.plain_index_of
 
-  ups = @up_numbering else return @plain_index_of(arrangement)
-  downs = @down_numbering else return @plain_index_of(arrangement)
-  (up_label, row) = try ups.rank(arrangement.up)
-  (down_label, column) = try downs.rank(arrangement.down)
-  if up_label ^ down_label != @label { return none }
-  block = @blocks[up_label]
-  block.start + row * block.columns + column
+  @numbering.index_of(arrangement, @label) else @plain_index_of(arrangement)
 }
 
-// This is for a space that has no Numbering.
+// This is for the arrangements that aren't in the numbering's tables.
 fn Space.plain_index_of(self, arrangement: Arrangement) -> Int? {
   claim never allocates
   claim never panics
@@ -133,9 +125,7 @@ pub inline fn Space.each<E>(self, visit: fn(Int, Arrangement) fails E) fails E {
 
 // The row that one of the space's up words has in its block.
 internal inline fn Space.row_of(self, word: Word) -> Int {
-  numbering = @up_numbering else return @ranking.rank(word).1
-  (_, row) = numbering.rank(word) else panic("the word is one of the space's")
-  row
+  @numbering.row_of(word) else @ranking.rank(word).1
 }
 
 // Whether there's a block for this label, and for the label after this change.
