@@ -1,7 +1,7 @@
 // The orbitals that electrons can be in, and their symmetry labels.
 import masks
 import ./bits { Count, Orbital, Word, max_orbitals }
-import ./moves { Arrangement, Hop, Move, Outcome, Spin }
+import ./moves { Arrangement, Hop, Move, Outcome, Sign, Spin }
 
 part generating, proofs/symmetry
 
