@@ -7,6 +7,9 @@ import ./symmetry { Label, Orbitals }
 
 part proofs/space
 
+// Every row of a block has the same down words, and `each` keeps this many of them on the stack.
+const kept_columns = 4096
+
 // Arrangements are ordered by the label of the up word, then by that word, and then by the down
 // word. So each up label has a block of indexes, with a row for each up word.
 pub type Space {
@@ -107,17 +110,25 @@ pub fn Space.arrangement_at(self, index: Int) -> Arrangement? {
 // Calls `visit` with each index and its arrangement, in order. It stops at the first call that
 // fails.
 pub inline fn Space.each<E>(self, visit: fn(Int, Arrangement) fails E) fails E {
+  var downs = [Word(0); kept_columns]
   for up_label, block in @blocks {
     if block.is_empty() { continue }
-    first_down = @ranking.word_at(@down, Label(up_label) ^ @label, 0)
-    var index = block.start
+    kept = min(block.columns, kept_columns)
+    downs[0] = @ranking.word_at(@down, Label(up_label) ^ @label, 0)
+    for column in 1..kept {
+      downs[column] = @ranking.next(downs[column - 1]) else panic("each column has a word")
+    }
+
     for row in 0..block.rows {
-      up = @ranking.word_at(@up, Label(up_label), row)
-      var down = first_down
-      loop {
-        visit(index, Arrangement { up, down })
-        index += 1
-        down = @ranking.next(down) else break
+      (up, start) = (@ranking.word_at(@up, Label(up_label), row), block.start + row * block.columns)
+      for column in 0..kept {
+        visit(start + column, Arrangement { up, down: downs[column] })
+      }
+
+      var down = downs[kept - 1]
+      for column in kept..block.columns {
+        down = @ranking.next(down) else panic("each column has a word")
+        visit(start + column, Arrangement { up, down })
       }
     }
   }

@@ -56,6 +56,13 @@ test "all 8 bits of a label count" {
   expect listed(space).all(arrangement => arrangement.up ^ arrangement.down == 255)
 }
 
+test "a row can be longer than the words that are kept for it" {
+  space = Space.new(Orbitals.unlabeled(15), 15, 6)
+  downs = listed(space).map(arrangement => arrangement.down)
+  expect downs.size > kept_columns
+  expect downs == List.filled_by(1 << 15, word => Word(word)).filter(word => word.count_ones() == 6)
+}
+
 test "no orbitals have one arrangement" {
   expect listed(Space.new(Orbitals.unlabeled(0), 0, 0)) == [Arrangement { up: 0, down: 0 }]
 }
