@@ -2,9 +2,11 @@
 // the rest. Ranking takes a step for each electron, and fills these tables.
 import ./bits { Count, Word }
 import ./moves { Arrangement }
-import ./ranking { Ranking }
+import ./ranking { Ranking, fits, is_split, rank_added, rank_below, ways }
 import ./space { Block }
-import ./symmetry { Label }
+import ./symmetry { Label, Orbitals }
+
+part proofs/numbering
 
 const low_bits = 12
 const low_words = 1 << low_bits
@@ -38,6 +40,8 @@ pub fn Numbering.new(
   blocks: [Block],
   size: Int,
 ) -> Numbering {
+  claim result.is_right(ranking.orbitals, up, down, blocks)
+
   orbitals = ranking.orbitals
   labels = orbitals.label_limit()
   high_items = (1 << max(orbitals.size - low_bits, 0)) * labels
@@ -48,6 +52,8 @@ pub fn Numbering.new(
   }
 
   for word in 0..low_items {
+    invariant every at, item in low { item.is_right(orbitals, Word(at)) }
+
     (label, rank) = ranking.rank(Word(word))
     low[word] = Low { rank: u16(rank), label, electrons: u8(word.count_ones()) }
   }
@@ -63,9 +69,12 @@ pub fn Numbering.new(
 }
 
 fn High.new(ranking: Ranking, electrons: Count, high_bits: Size, low_label: Label) -> High {
-  below = electrons - high_bits.count_ones()
+  claim result.is_right(ranking.orbitals, electrons, Word(high_bits) << low_bits, low_label)
+
+  top = Word(high_bits) << low_bits
+  below = electrons - top.count_ones()
   if not 0 <= below <= low_bits { return High {} }
-  (label, rank) = ranking.rank_above(Word(high_bits) << low_bits, below, low_label)
+  (label, rank) = ranking.rank_above(top, below, low_label)
   High { rank: u32(rank), label, electrons: u8(below) }
 }
 

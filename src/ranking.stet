@@ -84,14 +84,24 @@ pub inline fn Ranking.rank(self, word: Word) -> (Label, Int) {
 // Returns the label of a word whose top is `top`, and what that adds to its rank. Below the top it
 // has this many electrons, with this label.
 pub fn Ranking.rank_above(self, top: Word, electrons: Count, label: Label) -> (Label, Int) {
-  var rank = 0, electrons_so_far = electrons, label_so_far = label
-  bits.each_orbital(top, orbital => {
-    electrons_so_far += 1
-    label_so_far ^= @orbitals.label(orbital)
-    rank += @counts[label_so_far][electrons_so_far][orbital]
-  })
+  require top & bits.below(@orbitals.size) == top
+  claim result.0 == label ^ @orbitals.label_below(top, @orbitals.size)
+  claim result.1 == rank_added(@orbitals, top, electrons, label, @orbitals.size)
 
-  (label_so_far, rank)
+  var rank = 0, top_electrons = 0, top_label: Label = 0
+  for orbital in 0..@orbitals.size {
+    invariant top_electrons == ones_below(top, orbital)
+    invariant top_label == @orbitals.label_below(top, orbital)
+    invariant rank == rank_added(@orbitals, top, electrons, label, orbital)
+
+    if bits.has(top, orbital) {
+      top_electrons += 1
+      top_label ^= @orbitals.label(orbital)
+      rank += @counts[label ^ top_label][electrons + top_electrons][orbital]
+    }
+  }
+
+  (label ^ top_label, rank)
 }
 
 pub inline fn Ranking.word_at(self, electrons: Count, label: Label, rank: Int) -> Word {

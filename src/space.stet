@@ -1,7 +1,7 @@
 // All the arrangements that have given electron counts and a given label, and their dense indexes.
 import ./bits { Count, Word }
 import ./moves { Arrangement }
-import ./numbering { Numbering }
+import ./numbering { Numbering, the_tables_are_right }
 import ./ranking { Ranking, fits, rank_below, unranked, ways }
 import ./symmetry { Label, Orbitals }
 
@@ -24,6 +24,7 @@ pub type Space {
   claim @ranking.orbitals.is_label_limit(@blocks.size)
   claim have_their_sizes(@blocks, @ranking.orbitals, @up, @down, @label)
   claim are_end_to_end(@blocks, @size)
+  claim @numbering.is_right(@ranking.orbitals, @up, @down, @blocks)
 
 internal data Block { start: Int, rows: Int, columns: Int }
 
@@ -65,8 +66,11 @@ pub fn Space.new(orbitals: Orbitals, up: Size, down: Size, label: Label = 0) -> 
 // Returns none if the arrangement isn't in this space.
 pub inline fn Space.index_of(self, arrangement: Arrangement) -> Int? {
   claim never allocates
-  claim same as Space.plain_index_of
+  claim never panics
+  claim (result is not none) == @has(arrangement)
+  claim if result is some(index) { @is_index_of(index, arrangement) }
 
+  proof the_tables_are_right(@numbering, @ranking.orbitals, @up, @down, @blocks, arrangement)
   @numbering.index_of(arrangement, @label) else @plain_index_of(arrangement)
 }
 

@@ -27,6 +27,33 @@ pub spec fn rank_below(orbitals: Orbitals, word: Word, end: Count) -> Int {
   rank_below(orbitals, word, end - 1) + if has_bit(word, end - 1) { smaller } else { 0 }
 }
 
+// What the top of a word adds to its rank, if the rest has these electrons and this label.
+pub spec fn rank_added(
+  orbitals: Orbitals,
+  top: Word,
+  electrons: Int,
+  label: Label,
+  end: Count,
+) -> Int {
+  if end == 0 { return 0 }
+  smaller = ways(
+    orbitals,
+    end - 1,
+    electrons + ones_below(top, end),
+    label ^ orbitals.label_below(top, end),
+  )
+
+  rank_added(orbitals, top, electrons, label, end - 1)
+    + if has_bit(top, end - 1) { smaller } else { 0 }
+}
+
+pub spec fn is_split(word: Word, cut: Int, bottom: Word, top: Word) -> Bool {
+  every at in 0..64 {
+    has_bit(bottom, at) == (at < cut and has_bit(word, at))
+      and has_bit(top, at) == (at >= cut and has_bit(word, at))
+  }
+}
+
 pub spec fn unranked(
   orbitals: Orbitals,
   end: Count,
@@ -208,4 +235,69 @@ pub proof fn ranking_undoes_unranking(
 
 pub proof fn fitting_is_a_mask(word: Word, end: Count) {
   claim fits(word, end) == (word & bits.below(end) == word)
+}
+
+proof fn xor_regroups(a: Label, b: Label, c: Label) {
+  claim (a ^ b) ^ c == a ^ (b ^ c) and a ^ 0 == a by bits
+}
+
+proof fn the_parts_add_up_below(
+  orbitals: Orbitals,
+  word: Word,
+  cut: Int,
+  bottom: Word,
+  top: Word,
+  end: Count,
+) {
+  require is_split(word, cut, bottom, top)
+
+  spec electrons = ones_below(bottom, end)
+  spec label = orbitals.label_below(bottom, end)
+  claim ones_below(word, end) == electrons + ones_below(top, end)
+  claim orbitals.label_below(word, end) == label ^ orbitals.label_below(top, end)
+  claim rank_below(orbitals, word, end)
+    == rank_below(orbitals, bottom, end) + rank_added(orbitals, top, electrons, label, end)
+
+  if end <= max(cut, 0) {
+    higher_bits_are_ignored(orbitals, word, bottom, end)
+    holes_add_nothing(orbitals, top, 0, end)
+    an_empty_top_adds_nothing(orbitals, top, electrons, label, end)
+  } else {
+    the_parts_add_up_below(orbitals, word, cut, bottom, top, end - 1)
+    holes_add_nothing(orbitals, bottom, end - 1, end)
+    xor_regroups(label, orbitals.label_below(top, end - 1), orbitals.label(end - 1))
+  }
+}
+
+proof fn an_empty_top_adds_nothing(
+  orbitals: Orbitals,
+  top: Word,
+  electrons: Int,
+  label: Label,
+  end: Count,
+) {
+  require every at in 0..end { not has_bit(top, at) }
+  claim rank_added(orbitals, top, electrons, label, end) == 0
+
+  if end > 0 {
+    an_empty_top_adds_nothing(orbitals, top, electrons, label, end - 1)
+  }
+}
+
+pub proof fn the_parts_add_up(orbitals: Orbitals, word: Word, cut: Int, bottom: Word, top: Word) {
+  require is_split(word, cut, bottom, top), fits(bottom, orbitals.size), fits(top, orbitals.size)
+
+  spec label = orbitals.label_below(bottom, 64)
+  spec added = rank_added(orbitals, top, bottom.count_ones(), label, orbitals.size)
+  claim fits(word, orbitals.size) and word.count_ones() == bottom.count_ones() + top.count_ones()
+  claim orbitals.label_below(word, 64) == label ^ orbitals.label_below(top, orbitals.size)
+  claim rank_below(orbitals, word, 64) == rank_below(orbitals, bottom, 64) + added
+
+  the_parts_add_up_below(orbitals, word, cut, bottom, top, orbitals.size)
+  holes_add_nothing(orbitals, word, orbitals.size, 64)
+  holes_add_nothing(orbitals, bottom, orbitals.size, 64)
+  holes_add_nothing(orbitals, top, orbitals.size, 64)
+  all_ones_are_counted(word)
+  all_ones_are_counted(bottom)
+  all_ones_are_counted(top)
 }
