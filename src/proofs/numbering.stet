@@ -86,9 +86,7 @@ proof fn a_match_is_right(
     (labels, top) = (numbering.labels, (word >> low_bits) << low_bits)
     ranking.unranking_undoes_ranking(orbitals, bottom)
     ranking.labels_stay_below_the_limit(orbitals, labels, orbitals.size, low.electrons, low.label)
-    prove at / labels == Int(word >> low_bits) and at % labels == low.label
     prove high.is_right(orbitals, electrons, top, low.label)
-    prove is_split(word, low_bits, bottom, top) by bits
     ranking.the_parts_add_up(orbitals, word, low_bits, bottom, top)
     ranking.unranking_undoes_ranking(orbitals, word)
   }
@@ -106,6 +104,7 @@ pub proof fn the_tables_are_right(
   claim numbering.ranks_rightly(numbering.ups, orbitals, up, arrangement.up)
   claim numbering.ranks_rightly(numbering.downs, orbitals, down, arrangement.down)
 
+  // The argument is the same for both spins.
   a_match_is_right(numbering, numbering.ups, orbitals, up, arrangement.up)
   a_match_is_right(numbering, numbering.downs, orbitals, down, arrangement.down)
 }

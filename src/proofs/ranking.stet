@@ -237,10 +237,6 @@ pub proof fn fitting_is_a_mask(word: Word, end: Count) {
   claim fits(word, end) == (word & bits.below(end) == word)
 }
 
-proof fn xor_regroups(a: Label, b: Label, c: Label) {
-  claim (a ^ b) ^ c == a ^ (b ^ c) and a ^ 0 == a by bits
-}
-
 proof fn the_parts_add_up_below(
   orbitals: Orbitals,
   word: Word,
@@ -265,7 +261,6 @@ proof fn the_parts_add_up_below(
   } else {
     the_parts_add_up_below(orbitals, word, cut, bottom, top, end - 1)
     holes_add_nothing(orbitals, bottom, end - 1, end)
-    xor_regroups(label, orbitals.label_below(top, end - 1), orbitals.label(end - 1))
   }
 }
 
