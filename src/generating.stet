@@ -1,8 +1,6 @@
 // Generates the moves that an arrangement can make.
 part of symmetry
 
-import hint
-
 // Half of the orbitals can each hop to the other half.
 const max_hops = max_orbitals * max_orbitals / 4
 
@@ -93,7 +91,6 @@ inline fn HopLists.run(edit self, orbitals: Orbitals, change: Label) -> HopRun {
 }
 
 fn HopLists.list(edit self, orbitals: Orbitals, change: Label) {
-  hint.no_inline()
   (word, start) = (@word, @count)
   orbitals.each_hop_changing(change, :up, word, ~word, hop => {
     sign = Arrangement { up: word, down: 0 }.after_hop(hop).sign

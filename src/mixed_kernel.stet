@@ -96,7 +96,6 @@ fn Task.layer(self, band: [Row], number: Size) -> Layer {
 simd fn Task.gather(self, band: [Row], number: Size, place: Size, edit scratch: Panels) {
   require place < max_layers
 
-  hint.no_inline()
   (layer, slot_count) = (@layer(band, number), @change.slot_count)
   edit columns = scratch.columns[1..@source_columns + 1]
   panels.each_column(layer.starts, columns.size, @input, (column, vector) => {
@@ -119,7 +118,6 @@ simd fn Task.gather(self, band: [Row], number: Size, place: Size, edit scratch: 
 
 // Applies the column hops to the panels. Meanwhile it prefetches the rows that start at `upcoming`.
 fn Task.add_layers<depth>(self, upcoming: [Starts], edit scratch: Panels) {
-  hint.no_inline()
   pieces = upcoming.size * lanes * @source_columns.ceil_div(piece_size)
   var rest = @hops.numbers[..], owed = 0, row = 0, column = 0
   for run in @hops.runs {

@@ -2,7 +2,6 @@
 //
 // One hop changes the row and the other the column. So each row of the output is a sum over the
 // rows that are a hop away, each of which has had all the column hops applied to it.
-import hint
 import parallel
 import cpu/simd512
 import ./bits { Word, max_orbitals }
@@ -167,7 +166,6 @@ fn Change.list_sources(
   edit rows: [Row],
   edit sources: List<Source>,
 ) {
-  hint.no_inline()
   var found = List.filled(@hops.size + 1, Size(0)), done = 0
   for edit row in rows {
     // Nothing could predict which hops lead to a word, so they're picked without a branch.

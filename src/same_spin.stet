@@ -3,7 +3,6 @@
 //
 // Lifting particles out of a word leaves a core. Any two words that share a core are a move apart,
 // so a core's words in one block make a dense tile.
-import hint
 import parallel
 import ./bits { Word }
 import ./panels { lanes }
@@ -102,7 +101,6 @@ inline fn member_of(space: Space, weights: Weights, core: Word, table: Label, sl
 simd fn Tiles.add(self, weights: Weights, panel: [F64], edit sums: [F64]) {
   claim never allocates
 
-  hint.no_inline()
   strip = Strip<lanes>.new(panel_width, last: panel_width - lanes, overlap: 0)
   var rest = @members[..]
   for head in @heads {
@@ -195,7 +193,6 @@ pub fn Tiles.move_within_rows(
 }
 
 simd fn copy_rows(band: [F64], columns: Size, edit panel: [F64]) {
-  hint.no_inline()
   for first in 0..band.size / columns by lanes {
     panels.each_column(starts_of(first, band.size, columns), columns, band, (column, vector) => {
       edit items = panel[column * panel_width + first..column * panel_width + first + lanes]
@@ -205,7 +202,6 @@ simd fn copy_rows(band: [F64], columns: Size, edit panel: [F64]) {
 }
 
 simd fn add_rows(sums: [F64], divisor: F64, columns: Size, edit band: [F64]) {
-  hint.no_inline()
   rows = band.size / columns
   for first in 0..rows by lanes {
     panels.add_columns(

@@ -74,7 +74,6 @@ simd fn OwnedTile.set(
   first_row: Size,
   rows: Size,
 ) {
-  hint.no_inline()
   edit sources = @sources[..slots.size]
   edit targets = @targets[..]
   var owned = 0
@@ -126,7 +125,6 @@ simd fn OwnedTile.add_strip<depth, width>(
   input: [F64],
   edit output: [F64],
 ) {
-  hint.no_inline()
   overlap = max(first + depth * width - columns, 0)
   tiles.add<depth, width>(
     Strip<width>.new(columns, last: (depth - 1) * width - overlap, overlap: overlap),

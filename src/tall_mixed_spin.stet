@@ -4,7 +4,6 @@
 // The orbitals are put in small groups, and a pass does the row hops between two of those. The
 // electrons in the other orbitals just watch. Rows that differ only in those spectators have the
 // same hops, so they can be the lanes of a panel, and each row is copied once for a whole pass.
-import hint
 import parallel
 import ./bits { Count, Word }
 import ./moves { Hop }
@@ -308,7 +307,6 @@ fn Planes.rows_of(
   batch: Batch,
   amplitudes: [F64],
 ) -> [Rows; max_depth] {
-  hint.no_inline()
   var found = [Rows {}; max_depth]
   word = @words.get(plane) else return found
   for lane in 0..batch.size {
@@ -325,7 +323,6 @@ fn Planes.rows_of(
 simd fn Planes.gather(self, space: Space, batch: Batch, input: [F64], edit panel: [F64]) {
   claim never allocates
 
-  hint.no_inline()
   var next = @rows_of(0, space, batch, input)
   for plane in 0..@words.size {
     vectors = replace(edit next, @rows_of(plane + 1, space, batch, input))
@@ -342,7 +339,6 @@ simd fn Planes.gather(self, space: Space, batch: Batch, input: [F64], edit panel
 simd fn Planes.scatter(self, space: Space, batch: Batch, sums: [F64], edit output: [F64]) {
   claim never allocates
 
-  hint.no_inline()
   var next = @rows_of(0, space, batch, output)
   for plane in 0..@words.size {
     vectors = replace(edit next, @rows_of(plane + 1, space, batch, output))
@@ -367,7 +363,6 @@ simd fn Planes.scatter(self, space: Space, batch: Batch, sums: [F64], edit outpu
 fn Scratch.multiply<depth>(edit self, route: Route, row_tiles: [Tile], column_tiles: [Tile]) {
   claim never allocates
 
-  hint.no_inline()
   for rows in row_tiles {
     for columns in column_tiles {
       height = combine(rows.targets, columns.targets, edit @targets)

@@ -1,6 +1,5 @@
 // The inner loop of the moves of one spin. A tile is a dense piece of their matrix, in which each
 // source adds to each target. So its sums stay in registers, and each load is used several times.
-import hint
 import cpu/simd512
 import ./panels { lanes }
 
@@ -98,7 +97,6 @@ pub simd fn add_in_panel<depth>(
   panel: [F64],
   edit sums: [F64],
 ) {
-  hint.no_inline()
   strip = Strip<lanes>.new(panel_width, last: (depth - 1) * lanes, overlap: 0)
   add<depth, lanes>(strip, table, table_width, targets, sources, panel, edit sums)
 }
