@@ -147,6 +147,8 @@ pub fn Tiles.move_between_rows(
 }
 
 simd fn copy_columns(input: [F64], stride: Size, count: Size, edit panel: [F64]) {
+  claim never allocates
+
   for row in 0..panel.size / panel_width {
     // The rows are too far apart for the processor to see what's coming.
     for offset in 0..=panel_width by lanes { input.prefetch((row + 16) * stride + offset) }
@@ -163,6 +165,8 @@ simd fn copy_sums(
   count: Size,
   edit output: [F64],
 ) {
+  claim never allocates
+
   for row in 0..output.size.ceil_div(stride) {
     for first in 0..count by panel_width {
       sums = wave[first / panel_width].chunk(first_row + row, panel_width)
@@ -193,6 +197,8 @@ pub fn Tiles.move_within_rows(
 }
 
 simd fn copy_rows(band: [F64], columns: Size, edit panel: [F64]) {
+  claim never allocates
+
   for first in 0..band.size / columns by lanes {
     panels.each_column(starts_of(first, band.size, columns), columns, band, (column, vector) => {
       edit items = panel[column * panel_width + first..column * panel_width + first + lanes]
@@ -202,6 +208,8 @@ simd fn copy_rows(band: [F64], columns: Size, edit panel: [F64]) {
 }
 
 simd fn add_rows(sums: [F64], divisor: F64, columns: Size, edit band: [F64]) {
+  claim never allocates
+
   rows = band.size / columns
   for first in 0..rows by lanes {
     panels.add_columns(

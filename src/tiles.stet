@@ -88,7 +88,8 @@ pub inline fn add<depth, width>(
   }
 }
 
-// Like `add`, for the first `depth` vectors of two panels.
+// Like `add`, for the first `depth` vectors of two panels. It's kept apart from its caller's loops,
+// which would make the compiler choose narrower vectors.
 pub simd fn add_in_panel<depth>(
   table: [F64],
   table_width: u16,
