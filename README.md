@@ -61,20 +61,26 @@ A Hamiltonian also depends on the electrons that don't move. `Operator.with_stay
 
     stet build bench/main.stet -o tmp/bench && tmp/bench 14 7 7 1
 
-These are from a shared four-core Xeon with AVX-512, with a weight for every move and stay.
+These are from four cores of an AMD EPYC with AVX-512, with a weight for every move and stay. Without AVX-512, `apply` takes about twice as long.
 
 | Orbitals | Up, down | Labels | Arrangements | One `apply` |
 |-:|-:|-:|-:|-:|
-| 14 | 7, 7 | 1 | 11,778,624 | 2 s |
-| 16 | 8, 8 | 8 | 20,708,900 | 1.5 s |
-| 16 | 8, 8 | 1 | 165,636,900 | 52 s |
-| 18 | 9, 9 | 8 | 295,495,400 | 32 s |
-| 64 | 2, 2 | 1 | 4,064,256 | 4 s |
-| 22 | 11, 0 | 1 | 705,432 | 10 s |
+| 14 | 7, 7 | 1 | 11,778,624 | 0.4 s |
+| 16 | 8, 8 | 8 | 20,708,900 | 0.45 s |
+| 16 | 8, 8 | 1 | 165,636,900 | 12 s |
+| 18 | 9, 9 | 8 | 295,495,400 | 10 s |
+| 64 | 2, 2 | 1 | 4,064,256 | 1.2 s |
+| 22 | 11, 0 | 1 | 705,432 | 0.5 s |
 
-`apply` uses every core, and shares the work of each move among all the words of the other spin. In the last row there's only one of those, so it gains nothing from that. Beside its input and output, it takes one more vector of memory. It also keeps the weights, a list of the single hops of whichever spin has fewer words, and some scratch space for each core.
+`apply` shares the work of each move among all the words of the other spin. In the last row there's only one of those, so it gains nothing from that. It runs on several cores, but if one spin has only a few hundred words, much of the work may be in as few as four jobs.
 
-On one core, generating a move takes 2 to 9 ns, `index_of` 10 to 30 ns, and `arrangement_at` about 100 ns.
+An operator keeps the weights and lists of each spin's moves, and `apply` takes some scratch space for each core. For the first two rows, all that is under 30 MB. `apply` needs no vector beside its input and output, unless the down spin has over four times as many words as the up spin. Then it takes one more, so let the spin that has more words be up.
+
+On one core, generating a move takes 1 to 5 ns, and `arrangement_at` 50 to 100 ns. `index_of` takes a few ns if the space has tables for it, and otherwise a step for each electron. A large space has them, in at most about 3 MB, if it has at most 28 orbitals, or one fewer for each bit of its labels.
+
+[bench/load.stet](bench/load.stet) does the work of a whole program on four spaces. It takes 17.5 s and 360 MB, of which its own two vectors are 330 MB.
+
+    stet build bench/load.stet -o tmp/load && tmp/load
 
 ## What's proved
 
@@ -82,9 +88,9 @@ The rules that compare several calls are in [src/laws.stet](src/laws.stet).
 
 - A move that's made by `after` keeps the electron count of each spin. Its reverse can always be made, and gets back to the start with a positive sign overall.
 - A single can be made exactly when its electron is there and either stays or has a free slot to go to. Its sign is minus exactly when it passes an odd number of electrons of its spin. A double that can be made does what its two singles do in turn.
-- Indexing and unindexing are exact inverses, and never panic. Just the arrangements that fit in a space's orbitals and have its counts and label get an index, and the indexes fill `0..size`.
+- Indexing and unindexing are exact inverses, and never panic. Just the arrangements that fit in a space's orbitals and have its counts and label get an index, and the indexes fill `0..size`. That holds with or without the tables.
 - The mask that filters moves drops one exactly when it changes the label. The loops that use that mask are only tested.
-- `each`, `each_move`, `after`, `index_of`, `arrangement_at` and the inner loops of `apply` never allocate, apart from what your own closure does.
+- `each`, `each_move`, `after`, `index_of`, `arrangement_at` and the inner loops of `apply` never allocate, apart from what your own closure does. Those are the loops that copy or multiply amplitudes. Each of its jobs does allocate its scratch space and its lists of rows.
 - `apply` fails exactly when a vector has the wrong size, and then leaves the output alone.
 
 ## What's only tested
