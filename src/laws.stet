@@ -1,6 +1,6 @@
 // The package's rules that compare several calls. This file is only here for its proofs.
 import ./bits
-import ./moves { Arrangement, Hop, Move }
+import ./moves { Arrangement, Hop, Move, Sign }
 import ./space as spaces { Space }
 import ./symmetry { Label, Orbitals }
 
@@ -26,6 +26,42 @@ pub proof fn a_single_needs_just_an_electron_and_a_free_slot(start: Arrangement,
     == (has_bit(own_spin, hop.from) and (hop.to == hop.from or not has_bit(own_spin, hop.to)))
 }
 
+pub proof fn a_single_moves_just_its_own_electron(start: Arrangement, hop: Hop) {
+  claim if start.after(:single(hop)) is some(end) {
+    match hop.spin {
+      :up => is_after(hop, start.up, end.arrangement.up) and end.arrangement.down == start.down
+      :down => is_after(hop, start.down, end.arrangement.down) and end.arrangement.up == start.up
+    }
+  }
+}
+
+spec fn is_after(hop: Hop, before: u64, after: u64) -> Bool {
+  every at in 0..64 {
+    has_bit(after, at) == (at == hop.to or (at != hop.from and has_bit(before, at)))
+  }
+}
+
+pub proof fn a_double_needs_just_two_singles_that_share_no_slot(
+  start: Arrangement,
+  first: Hop,
+  second: Hop,
+) {
+  spec share_an_orbital = first.from == second.from
+    or first.from == second.to
+    or first.to == second.from
+    or first.to == second.to
+  claim (start.after(:double(first, second)) is not none)
+    == (start.after(:single(first)) is not none
+      and start.after(:single(second)) is not none
+      and not (first.spin == second.spin and share_an_orbital))
+}
+
+pub proof fn a_double_is_the_same_in_either_order(start: Arrangement, first: Hop, second: Hop) {
+  claim start.after(:double(first, second)) == start.after(:double(second, first))
+
+  if start.after(:double(first, second)) is not none { hops_commute(start, first, second) }
+}
+
 pub proof fn a_double_is_two_singles(start: Arrangement, first: Hop, second: Hop) {
   claim if start.after(:double(first, second)) is some(both) {
     start.after(:single(first)) is some(middle)
@@ -33,6 +69,11 @@ pub proof fn a_double_is_two_singles(start: Arrangement, first: Hop, second: Hop
       and both.arrangement == end.arrangement
       and (both.sign == :plus) == (middle.sign == end.sign)
   }
+}
+
+pub proof fn signs_multiply_as_their_factors_do(a: Sign, b: Sign) {
+  claim Sign.plus.factor() == 1.0 and Sign.minus.factor() == -1.0
+  claim a.times(b).factor() == a.factor() * b.factor()
 }
 
 pub proof fn the_reverse_undoes_a_move(start: Arrangement, move: Move) {
