@@ -148,6 +148,23 @@ pub proof fn unindexing_undoes_indexing(space: Space, arrangement: Arrangement) 
   }
 }
 
+pub proof fn indexes_go_by_up_label_then_up_word_then_down_word(
+  space: Space,
+  a: Arrangement,
+  b: Arrangement,
+) {
+  spec a_label = space.ranking.orbitals.label_below(a.up, 64)
+  spec b_label = space.ranking.orbitals.label_below(b.up, 64)
+  claim if space.index_of(a) is some(a_index) and space.index_of(b) is some(b_index) {
+    (a_index < b_index) == ((a_label, a.up, a.down) < (b_label, b.up, b.down))
+  }
+
+  if space.index_of(a) is some(a_index) and space.index_of(b) is some(b_index) {
+    spaces.indexes_are_in_order(space, a_index, a, b_index, b)
+    spaces.indexes_are_in_order(space, b_index, b, a_index, a)
+  }
+}
+
 proof fn changes_cancel(label: Label, change: Label, from: Label, to: Label) {
   claim (label ^ (from ^ to) == label) == (to == from) by bits
   claim ((label ^ change) ^ (from ^ to) == label) == (to == from ^ change) by bits

@@ -233,6 +233,38 @@ pub proof fn ranking_undoes_unranking(
   holes_add_nothing(orbitals, word, orbitals.size, 64)
 }
 
+proof fn ranks_are_in_order_below(orbitals: Orbitals, a: Word, b: Word, end: Count) {
+  require ones_below(a, end) == ones_below(b, end)
+  require orbitals.label_below(a, end) == orbitals.label_below(b, end)
+  require a & bits.below(end) < b & bits.below(end)
+  claim rank_below(orbitals, a, end) < rank_below(orbitals, b, end)
+
+  prove end > 0 by bits
+
+  top = end - 1
+  if has_bit(a, top) == has_bit(b, top) {
+    prove a & bits.below(top) < b & bits.below(top) by bits
+    xor_undoes_itself(orbitals.label_below(a, top), orbitals.label(top))
+    xor_undoes_itself(orbitals.label_below(b, top), orbitals.label(top))
+    ranks_are_in_order_below(orbitals, a, b, top)
+  } else {
+    // Only `b` has the top orbital, so it comes after all the words that leave that empty.
+    prove has_bit(b, top) by bits
+    unranking_undoes_ranking_below(orbitals, a, top)
+    unranking_undoes_ranking_below(orbitals, b, top)
+  }
+}
+
+pub proof fn ranks_are_in_order(orbitals: Orbitals, a: Word, b: Word) {
+  spec are_alike =
+    a.count_ones() == b.count_ones() and orbitals.label_below(a, 64) == orbitals.label_below(b, 64)
+  claim if are_alike and a < b { rank_below(orbitals, a, 64) < rank_below(orbitals, b, 64) }
+
+  all_ones_are_counted(a)
+  all_ones_are_counted(b)
+  if are_alike and a < b { ranks_are_in_order_below(orbitals, a, b, 64) }
+}
+
 pub proof fn fitting_is_a_mask(word: Word, end: Count) {
   claim fits(word, end) == (word & bits.below(end) == word)
 }

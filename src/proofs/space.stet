@@ -99,3 +99,25 @@ pub proof fn no_index_is_shared(space: Space, index: Int, a: Arrangement, b: Arr
   ranking.unranking_undoes_ranking(orbitals, b.up)
   ranking.unranking_undoes_ranking(orbitals, b.down)
 }
+
+pub proof fn indexes_are_in_order(
+  space: Space,
+  a_index: Int,
+  a: Arrangement,
+  b_index: Int,
+  b: Arrangement,
+) {
+  require space.has(a), space.is_index_of(a_index, a), space.has(b), space.is_index_of(b_index, b)
+
+  spec orbitals = space.ranking.orbitals
+  spec a_label = orbitals.label_below(a.up, 64)
+  spec b_label = orbitals.label_below(b.up, 64)
+  claim if a_label < b_label { a_index < b_index }
+  claim if a_label == b_label and a.up < b.up { a_index < b_index }
+  claim if a.up == b.up and a.down < b.down { a_index < b_index }
+
+  an_index_is_inside_its_block(space, a_index, a)
+  an_index_is_inside_its_block(space, b_index, b)
+  ranking.ranks_are_in_order(orbitals, a.up, b.up)
+  ranking.ranks_are_in_order(orbitals, a.down, b.down)
+}
