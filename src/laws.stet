@@ -202,3 +202,20 @@ pub fn count_all_moves(space: Space) -> Int {
   space.each((_, start) => space.ranking.orbitals.each_move(start, (_, _) => { count += 1 }))
   count
 }
+
+// `each` visits every index once, in order, and with the arrangement that `index_of` gives it to.
+pub fn each_agrees_with_index_of(space: Space) -> Bool {
+  claim result
+  claim never panics
+  claim terminates
+
+  var count = 0, is_right = true
+  space.each((index, arrangement) => {
+    invariant is_right and count == index
+
+    if index != count or space.index_of(arrangement) != index { is_right = false }
+    count += 1
+  })
+
+  is_right and count == space.size
+}

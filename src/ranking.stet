@@ -106,6 +106,9 @@ pub fn Ranking.rank_above(self, top: Word, electrons: Count, label: Label) -> (L
 
 pub inline fn Ranking.word_at(self, electrons: Count, label: Label, rank: Int) -> Word {
   require 0 <= rank < @count(electrons, label)
+  claim has_rank(@orbitals, result, electrons, label, rank) by {
+    ranking_undoes_unranking(@orbitals, electrons, label, rank)
+  }
 
   @word_below(@orbitals.size, electrons, label, rank)
 }
@@ -124,17 +127,46 @@ pub inline fn Ranking.each<E>(self, electrons: Count, label: Label, visit: fn(Wo
 // Returns the word of the next rank, or none after the last. It skips words that are the same in
 // all the orbitals from `changing_from` up.
 pub inline fn Ranking.next(self, word: Word, changing_from: Count = 0) -> Word? {
+  claim if changing_from == 0 and fits(word, @orbitals.size) {
+    (electrons, label) = (word.count_ones(), @orbitals.label_below(word, 64))
+    rank = rank_below(@orbitals, word, 64)
+    if result is some(next) {
+      has_rank(@orbitals, next, electrons, label, rank + 1)
+    } else {
+      rank + 1 == ways(@orbitals, @orbitals.size, electrons, label)
+    }
+  }
+
   // Finds the lowest hole that an electron from below can fill, and packs the others under it.
   var electrons = 0, label: Label = 0
+  proof an_empty_start_is_last(@orbitals, word, word.trailing_zeros())
   for orbital in word.trailing_zeros()..@orbitals.size {
+    invariant electrons == ones_below(word, orbital)
+      and label == @orbitals.label_below(word, orbital)
+    invariant changing_from > 0 or is_last_below(@orbitals, word, orbital)
+    invariant label < @counts.size
+
+    proof xor_stays_on_its_side(@orbitals, @counts.size, label, orbital)
+    proof xor_undoes_itself(label, @orbitals.label(orbital))
     rest = label ^ @orbitals.label(orbital)
     if bits.has(word, orbital) {
       electrons += 1
       label = rest
     } else if orbital >= changing_from and @counts[rest][electrons - 1][orbital] > 0 {
       lowest = @word_below(orbital, electrons - 1, rest, 0)
-      return (word & bits.above(orbital)) | bits.only(orbital) | lowest
+      next = (word & bits.above(orbital)) | bits.only(orbital) | lowest
+      proof if changing_from == 0 and fits(word, @orbitals.size) {
+        filling_a_hole_adds_one(@orbitals, word, orbital, lowest, next)
+      }
+
+      return next
     }
+  }
+
+  proof if fits(word, @orbitals.size) {
+    if word == 0 { an_empty_start_is_last(@orbitals, word, @orbitals.size) }
+    holes_add_nothing(@orbitals, word, @orbitals.size, 64)
+    all_ones_are_counted(word)
   }
 
   none

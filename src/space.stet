@@ -2,7 +2,7 @@
 import ./bits { Count, Word }
 import ./moves { Arrangement }
 import ./numbering { Numbering, the_tables_are_right }
-import ./ranking { Ranking, fits, rank_below, unranked, ways }
+import ./ranking { Ranking, fits, has_rank, rank_below, unranked, ways }
 import ./symmetry { Label, Orbitals }
 
 part proofs/space
@@ -48,6 +48,9 @@ pub fn Space.new(orbitals: Orbitals, up: Size, down: Size, label: Label = 0) -> 
       and result.down == down
       and result.label == label
   }
+
+  spec has_room = up <= orbitals.size and down <= orbitals.size
+  claim (fails :too_many_electrons) == not has_room
 
   if up > orbitals.size or down > orbitals.size { fail :too_many_electrons }
   ranking = Ranking.new(orbitals)
@@ -114,25 +117,42 @@ pub fn Space.arrangement_at(self, index: Int) -> Arrangement? {
 // Calls `visit` with each index and its arrangement, in order. It stops at the first call that
 // fails.
 pub inline fn Space.each<E>(self, visit: fn(Int, Arrangement) fails E) fails E {
-  var downs = [Word(0); kept_columns]
+  var downs = [Word(0); kept_columns], index = 0
   for up_label, block in @blocks {
+    invariant index == if up_label == 0 { 0 } else { end_of(@blocks[up_label - 1]) }
+
     if block.is_empty() { continue }
-    kept = min(block.columns, kept_columns)
-    downs[0] = @ranking.word_at(@down, Label(up_label) ^ @label, 0)
+    (label, kept) = (Label(up_label), min(block.columns, kept_columns))
+    prove block.columns == ways(@ranking.orbitals, @ranking.orbitals.size, @down, label ^ @label)
+    downs[0] = @ranking.word_at(@down, label ^ @label, 0)
     for column in 1..kept {
+      invariant every at in 0..column { @is_in_column(downs[at], label, at) }
+
       downs[column] = @ranking.next(downs[column - 1]) else panic("each column has a word")
     }
 
     for row in 0..block.rows {
-      (up, start) = (@ranking.word_at(@up, Label(up_label), row), block.start + row * block.columns)
+      invariant index == block.start + row * block.columns
+
+      up = @ranking.word_at(@up, label, row)
+      spec start = index
+      prove start + block.columns <= end_of(block) <= @size
       for column in 0..kept {
-        visit(start + column, Arrangement { up, down: downs[column] })
+        invariant index == start + column
+
+        proof a_row_and_a_column_give_an_index(self, label, row, column, up, downs[column])
+        visit(index, Arrangement { up, down: downs[column] })
+        index += 1
       }
 
       var down = downs[kept - 1]
       for column in kept..block.columns {
+        invariant index == start + column and @is_in_column(down, label, column - 1)
+
         down = @ranking.next(down) else panic("each column has a word")
-        visit(start + column, Arrangement { up, down })
+        proof a_row_and_a_column_give_an_index(self, label, row, column, up, down)
+        visit(index, Arrangement { up, down })
+        index += 1
       }
     }
   }

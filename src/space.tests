@@ -33,6 +33,40 @@ test "a space has just the arrangements with its counts and label, in order" {
   }
 }
 
+fn words_of(orbital_count: Size, electrons: Size) -> List<Word> {
+  List
+    .filled_by(1 << orbital_count, word => Word(word))
+    .filter(word => word.count_ones() == electrons)
+}
+
+// These have index tables, and the second has rows that are longer than `kept_columns`.
+test "a large space with labels is listed and indexed in order" {
+  (labels, up, down): (List<Label>, Size, Size) = match each(0..2) {
+    0 => ([5, 0, 3, 0, 1, 7, 2, 0, 4, 1, 3, 0, 2, 6], 6, 2)
+    else => ([0, 1, 1, 0, 1, 0, 0, 0, 1, 1, 0, 1, 0, 0, 1, 0], 15, 7)
+  }
+
+  ups = words_of(labels.size, up).group_by(word => label_of_word(labels, word))
+  downs = words_of(labels.size, down).group_by(word => label_of_word(labels, word))
+  var expected = List<Arrangement>()
+  for label in ups.keys().sorted() {
+    for up_word in ups[label] {
+      for down_word in downs[label ^ 1] {
+        expected.push(Arrangement { up: up_word, down: down_word })
+      }
+    }
+  }
+
+  space = Space.new(Orbitals.labeled(labels), up, down, label: 1)
+  expect down == 2 or space.blocks.all(block => block.columns > kept_columns)
+  expect listed(space) == expected
+  for index, arrangement in expected { expect space.index_of(arrangement) == index }
+}
+
+fn label_of_word(labels: [Label], word: Word) -> Label {
+  plain.label_of(labels, Arrangement { up: word, down: 0 })
+}
+
 test "an electron past the last orbital has no index" {
   space = Space.new(Orbitals.unlabeled(4), 1, 1)
   expect space.index_of(Arrangement { up: 16, down: 1 }) is none
@@ -60,7 +94,7 @@ test "a row can be longer than the words that are kept for it" {
   space = Space.new(Orbitals.unlabeled(15), 15, 6)
   downs = listed(space).map(arrangement => arrangement.down)
   expect downs.size > kept_columns
-  expect downs == List.filled_by(1 << 15, word => Word(word)).filter(word => word.count_ones() == 6)
+  expect downs == words_of(15, 6)
 }
 
 test "no orbitals have one arrangement" {

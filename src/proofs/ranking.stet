@@ -27,6 +27,25 @@ pub spec fn rank_below(orbitals: Orbitals, word: Word, end: Count) -> Int {
   rank_below(orbitals, word, end - 1) + if has_bit(word, end - 1) { smaller } else { 0 }
 }
 
+pub spec fn has_rank(
+  orbitals: Orbitals,
+  word: Word,
+  electrons: Int,
+  label: Label,
+  rank: Int,
+) -> Bool {
+  fits(word, orbitals.size)
+    and word.count_ones() == electrons
+    and orbitals.label_below(word, 64) == label
+    and rank_below(orbitals, word, 64) == rank
+}
+
+// Whether the part of a word that's below `end` has the highest rank of its kind.
+spec fn is_last_below(orbitals: Orbitals, word: Word, end: Count) -> Bool {
+  rank_below(orbitals, word, end) + 1
+    == ways(orbitals, end, ones_below(word, end), orbitals.label_below(word, end))
+}
+
 // What the top of a word adds to its rank, if the rest has these electrons and this label.
 pub spec fn rank_added(
   orbitals: Orbitals,
@@ -263,6 +282,61 @@ pub proof fn ranks_are_in_order(orbitals: Orbitals, a: Word, b: Word) {
   all_ones_are_counted(a)
   all_ones_are_counted(b)
   if are_alike and a < b { ranks_are_in_order_below(orbitals, a, b, 64) }
+}
+
+proof fn an_empty_start_is_last(orbitals: Orbitals, word: Word, end: Count) {
+  require every at in 0..end { not has_bit(word, at) }
+  claim ones_below(word, end) == 0 and orbitals.label_below(word, end) == 0
+  claim is_last_below(orbitals, word, end)
+
+  if end > 0 { an_empty_start_is_last(orbitals, word, end - 1) }
+}
+
+// Whether two words have as many electrons and the same label below `end`, and `b` is ranked next.
+spec fn is_next_below(orbitals: Orbitals, a: Word, b: Word, end: Count) -> Bool {
+  ones_below(b, end) == ones_below(a, end)
+    and orbitals.label_below(b, end) == orbitals.label_below(a, end)
+    and rank_below(orbitals, b, end) == rank_below(orbitals, a, end) + 1
+}
+
+proof fn the_same_top_adds_the_same(orbitals: Orbitals, a: Word, b: Word, cut: Count, end: Count) {
+  require cut <= end, is_next_below(orbitals, a, b, cut)
+  require every at in cut..end { has_bit(a, at) == has_bit(b, at) }
+  claim is_next_below(orbitals, a, b, end)
+
+  if cut < end { the_same_top_adds_the_same(orbitals, a, b, cut, end - 1) }
+}
+
+proof fn filling_a_hole_adds_one(
+  orbitals: Orbitals,
+  word: Word,
+  hole: Orbital,
+  lowest: Word,
+  next: Word,
+) {
+  spec electrons = ones_below(word, hole)
+  spec label = orbitals.label_below(word, hole)
+  spec rest = label ^ orbitals.label(hole)
+
+  require fits(word, orbitals.size), hole < orbitals.size, not has_bit(word, hole)
+  require is_last_below(orbitals, word, hole)
+  require electrons > 0, ways(orbitals, hole, electrons - 1, rest) > 0
+  require lowest == unranked(orbitals, hole, electrons - 1, rest, 0)
+  require next == (word & bits.above(hole)) | bits.only(hole) | lowest
+
+  spec rank = rank_below(orbitals, word, 64)
+  claim has_rank(orbitals, next, word.count_ones(), orbitals.label_below(word, 64), rank + 1)
+
+  ranking_undoes_unranking_below(orbitals, hole, electrons - 1, rest, 0)
+  prove every at in 0..64 {
+    has_bit(next, at) == ((at > hole and has_bit(word, at)) or at == hole or has_bit(lowest, at))
+  } by bits
+
+  higher_bits_are_ignored(orbitals, next, lowest, hole)
+  xor_undoes_itself(label, orbitals.label(hole))
+  the_same_top_adds_the_same(orbitals, word, next, hole + 1, 64)
+  all_ones_are_counted(word)
+  all_ones_are_counted(next)
 }
 
 pub proof fn fitting_is_a_mask(word: Word, end: Count) {

@@ -25,6 +25,10 @@ spec fn are_end_to_end(blocks: [Block], size: Int) -> Bool {
     }
 }
 
+spec fn Space.is_in_column(self, down: Word, up_label: Label, column: Int) -> Bool {
+  has_rank(@ranking.orbitals, down, @down, up_label ^ @label, column)
+}
+
 proof fn holding_is_fitting(orbitals: Orbitals, arrangement: Arrangement) {
   claim orbitals.can_hold(arrangement)
     == (fits(arrangement.up, orbitals.size) and fits(arrangement.down, orbitals.size))
@@ -69,6 +73,25 @@ proof fn an_offset_has_an_arrangement(space: Space, up_label: Label, offset: Int
   ranking.ranking_undoes_unranking(orbitals, space.up, up_label, offset / block.columns)
   ranking.ranking_undoes_unranking(orbitals, space.down, down_label, offset % block.columns)
   labels_pair_up(up_label, down_label, space.label)
+}
+
+proof fn a_row_and_a_column_give_an_index(
+  space: Space,
+  up_label: Label,
+  row: Int,
+  column: Int,
+  up: Word,
+  down: Word,
+) {
+  require up_label < space.blocks.size
+  require has_rank(space.ranking.orbitals, up, space.up, up_label, row)
+  require space.is_in_column(down, up_label, column)
+
+  spec block = space.blocks[up_label]
+  claim space.has(Arrangement { up, down })
+  claim space.is_index_of(block.start + row * block.columns + column, Arrangement { up, down })
+
+  labels_pair_up(up_label, up_label ^ space.label, space.label)
 }
 
 pub proof fn an_index_is_inside_its_block(space: Space, index: Int, arrangement: Arrangement) {
