@@ -61,13 +61,42 @@ pub inline fn passes_odd(word: Word, from: Orbital, to: Orbital) -> Bool {
   (word & between(from, to)).count_ones() & 1 == 1
 }
 
-// Visits a word's orbitals, from the lowest up.
-pub inline fn each_orbital<E>(word: Word, visit: fn(Orbital) fails E) fails E {
-  var remaining = word
-  while remaining != 0 {
-    visit(remaining.trailing_zeros())
-    remaining &= remaining - 1
+// Iterates over a word's orbitals, from the lowest up.
+pub type Ascending { pub readonly word: ProofOnly<Word>, remaining: Word }
+  claim is_top_of(@word, @remaining)
+
+pub inline fn ascending(word: Word) -> Ascending {
+  claim result.word == word and has_none(word, 0, result.upcoming())
+
+  proof a_word_is_its_own_top(word)
+  Ascending { word: proof_only(word), remaining: word }
+}
+
+pub Ascending is Iterator {
+  inline fn next(edit self) -> Orbital? {
+    claim @word == old @word
+    claim if result is some(orbital) {
+      orbital == (old self).upcoming()
+        and has_bit(@word, orbital)
+        and orbital < @upcoming()
+        and has_none(@word, orbital + 1, @upcoming())
+    } else {
+      (old self).upcoming() == max_orbitals and @upcoming() == max_orbitals
+    }
+
+    if @remaining == 0 { return none }
+    proof the_next_orbital_follows(@word, @remaining)
+    orbital = @remaining.trailing_zeros()
+    @remaining &= @remaining - 1
+    orbital
   }
+}
+
+// The orbital that comes next, or 64 after the last.
+pub spec fn Ascending.upcoming(self) -> Count { @remaining.trailing_zeros() }
+
+pub inline fn each_orbital<E>(word: Word, visit: fn(Orbital) fails E) fails E {
+  for orbital in ascending(word) { visit(orbital) }
 }
 
 // Visits the words that have `count` of the orbitals below `end`, in order.
@@ -87,3 +116,7 @@ pub inline fn each_word<E>(end: Count, count: Count, visit: fn(Word) fails E) fa
 }
 
 pub spec fn is_between(orbital: Int, a: Int, b: Int) -> Bool { a < orbital < b or b < orbital < a }
+
+pub spec fn has_none(word: Word, start: Int, end: Int) -> Bool {
+  every at in 0..64 { not (start <= at < end and has_bit(word, at)) }
+}

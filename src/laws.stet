@@ -1,8 +1,10 @@
 // The package's rules that compare several calls. This file is only here for its proofs.
 import ./bits
-import ./moves { Arrangement, Hop, Move, Sign }
+import ./moves { Arrangement, Hop, Move, Sign, Spin }
 import ./space as spaces { Space }
 import ./symmetry { Label, Orbitals }
+
+part generating_laws
 
 pub proof fn a_move_keeps_the_electron_counts(start: Arrangement, move: Move) {
   claim if start.after(move) is some(end) {

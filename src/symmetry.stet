@@ -3,7 +3,7 @@ import masks
 import ./bits { Count, Orbital, Word, max_orbitals }
 import ./moves { Arrangement, Hop, Move, Outcome, Sign, Spin }
 
-part generating, proofs/symmetry
+part generating, proofs/generating, proofs/symmetry
 
 // Labels combine by XOR, so 0 is the totally symmetric one.
 pub type Label = u8

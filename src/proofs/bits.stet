@@ -14,6 +14,38 @@ proof fn moving_keeps_the_count(word: Word, from: Orbital, to: Orbital) {
   prove not has(word ^ only(from), to) by bits
 }
 
+// Whether `top` has all of a word's orbitals from its own lowest one up, and no others.
+spec fn is_top_of(word: Word, top: Word) -> Bool {
+  opaque
+
+  top == word & ~below(top.trailing_zeros())
+}
+
+proof fn a_word_is_its_own_top(word: Word) {
+  claim is_top_of(word, word)
+  claim every at in 0..64 { not (at < word.trailing_zeros() and has_bit(word, at)) } by bits
+
+  prove word == word & ~below(word.trailing_zeros()) by bits
+}
+
+proof fn the_next_orbital_follows(word: Word, top: Word) {
+  require is_top_of(word, top), top != 0
+
+  spec rest = top & (top - 1)
+  spec lowest = top.trailing_zeros()
+  claim is_top_of(word, rest) and has_bit(word, lowest) and lowest < rest.trailing_zeros()
+  claim every at in 0..64 {
+    not (lowest < at < rest.trailing_zeros() and has_bit(word, at))
+  }
+
+  prove top == word & ~below(lowest)
+  prove rest == word & ~below(rest.trailing_zeros()) by bits
+  prove has_bit(word, lowest) and lowest < rest.trailing_zeros() by bits
+  prove every at in 0..64 {
+    not (lowest < at < rest.trailing_zeros() and has_bit(word, at))
+  } by bits
+}
+
 pub proof fn ones_are_counted(word: Word, end: Count) {
   claim (word & below(end)).count_ones() == range_list(0, end).count(at => has_bit(word, at))
 

@@ -29,7 +29,7 @@ spec fn Space.is_in_column(self, down: Word, up_label: Label, column: Int) -> Bo
   has_rank(@ranking.orbitals, down, @down, up_label ^ @label, column)
 }
 
-proof fn holding_is_fitting(orbitals: Orbitals, arrangement: Arrangement) {
+pub proof fn holding_is_fitting(orbitals: Orbitals, arrangement: Arrangement) {
   claim orbitals.can_hold(arrangement)
     == (fits(arrangement.up, orbitals.size) and fits(arrangement.down, orbitals.size))
 }
