@@ -1,3 +1,4 @@
+import random
 import ./plain
 
 test "a full orbital adds nothing to the label" {
@@ -63,6 +64,60 @@ test "half of 64 orbitals have as many moves as there are ways to choose them" {
   Orbitals.unlabeled(64).each_move(start, (_, _) => { count += 1 })
   (hops, pairs) = (32 * 32, 32 * 31 / 2)
   expect count == 2 * hops + 2 * pairs * pairs + hops * hops
+}
+
+// How many moves keep the label. It counts sets of orbitals by their labels, and lists no move.
+fn count_by_labels(labels: [Label; 64], start: Arrangement) -> Int {
+  var count = 0, hops = [[0; 256]; 2]
+  for spin, word in [start.up, start.down] {
+    (full, empty) = (labels_in(labels, word), labels_in(labels, ~word))
+    for from in full {
+      for to in empty { hops[spin][from ^ to] += 1 }
+    }
+
+    (lifted, dropped) = (pairs_by_label(full), pairs_by_label(empty))
+    count += hops[spin][0]
+    for label in 0..256 { count += lifted[label] * dropped[label] }
+  }
+
+  for change in 0..256 { count += hops[0][change] * hops[1][change] }
+  count
+}
+
+fn labels_in(labels: [Label], word: Word) -> List<Label> {
+  plain.slots_of(Arrangement { up: word, down: 0 }).map(orbital => labels[orbital])
+}
+
+fn pairs_by_label(labels: [Label]) -> [Int; 256] {
+  var counts = [0; 256]
+  for at, first in labels {
+    for second in labels[..at] { counts[first ^ second] += 1 }
+  }
+
+  counts
+}
+
+// There are up to 1.5 million moves, so the plain version checks only some, and `after` the rest.
+test "the moves are right when the lists of hops are at their fullest" {
+  set_time_limit(120s)
+  label_count = each(1, 2, 8, 256)
+  var rng = random.new(label_count), labels = [Label(0); 64]
+  for edit label in labels { label = Label(rng.below(label_count)) }
+  start = Arrangement { up: 0x9c3a_56e1_0f72_d48b, down: 0x6b15_e8c6_3d90_a72e }
+  expect start.up.count_ones() == 32 and start.down.count_ones() == 32
+
+  orbitals = Orbitals.labeled(labels)
+  start_label = plain.label_of(labels, start)
+  var reached = Set<Arrangement>(), count = 0
+  orbitals.each_move(start, (move, end) => {
+    expect start.after(move) == end and not move.has_stay()
+    expect orbitals.label_of(end.arrangement) == start_label
+    if count % 101 == 0 { expect plain.after(start, move) == end }
+    reached.add(end.arrangement)
+    count += 1
+  })
+
+  expect reached.size == count and count == count_by_labels(labels, start)
 }
 
 data Enough {}
