@@ -1,6 +1,8 @@
 // The inner loops of the mixed moves. Each lane works on its own row of the output, so it has its
 // own source and its own weights. A layer is one source for each lane, and a few layers are done at
 // once.
+//
+// Two generic kernels here are `internal`, because the prover reports private ones as unused.
 part of mixed_spin
 
 // More layers would share more of the work on each tile, but their panel wouldn't fit in the cache.
@@ -117,7 +119,7 @@ simd fn Task.gather(self, band: [Row], number: Size, place: Size, edit scratch: 
 }
 
 // Applies the column hops to the panels. Meanwhile it prefetches the rows that start at `upcoming`.
-fn Task.add_layers<depth>(self, upcoming: [Starts], edit scratch: Panels) {
+internal fn Task.add_layers<depth>(self, upcoming: [Starts], edit scratch: Panels) {
   pieces = upcoming.size * lanes * @source_columns.ceil_div(piece_size)
   var rest = @hops.numbers[..], owed = 0, row = 0, column = 0
   for run in @hops.runs {
@@ -155,7 +157,7 @@ inline fn Panels.add_run<cores, depth>(edit self, shape: Shape, numbers: [u32]) 
   }
 }
 
-simd fn add_tiles<targets, cores, depth>(
+internal simd fn add_tiles<targets, cores, depth>(
   source_count: u8,
   numbers: [u32],
   slots: [Slot],

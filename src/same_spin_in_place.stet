@@ -117,7 +117,8 @@ fn OwnedTile.add(self, weights: Weights, columns: Size, input: [F64], edit outpu
   }
 }
 
-simd fn OwnedTile.add_strip<depth, width>(
+// It's `internal` because the prover reports a private kernel like this as unused.
+internal simd fn OwnedTile.add_strip<depth, width>(
   self,
   weights: Weights,
   columns: Size,

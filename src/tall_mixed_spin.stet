@@ -360,7 +360,13 @@ simd fn Planes.scatter(self, space: Space, batch: Batch, sums: [F64], edit outpu
   }
 }
 
-fn Scratch.multiply<depth>(edit self, route: Route, row_tiles: [Tile], column_tiles: [Tile]) {
+// It's `internal` because the prover reports a private kernel like this as unused.
+internal fn Scratch.multiply<depth>(
+  edit self,
+  route: Route,
+  row_tiles: [Tile],
+  column_tiles: [Tile],
+) {
   claim never allocates
 
   for rows in row_tiles {
