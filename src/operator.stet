@@ -39,6 +39,11 @@ pub type Operator {
 // The two ways to apply the doubles that move an electron of each spin.
 type Mixed = general(MixedSpin) | tall(TallMixedSpin)
 
+// The choices that depend on a space's size. They're made apart from the rest, so that tests can
+// try each of them on a small space. The rows' tiles are listed if they have at most
+// `listing_limit` members for each row. The tall method needs an electron of each spin.
+pub data Methods { swaps_spins: Bool, listing_limit: Int, is_tall: Bool }
+
 pub data WrongSize { expected: Int, input: Size, output: Size }
 
 pub WrongSize is Shown {
@@ -57,26 +62,34 @@ pub fn Operator.new(space: Space, weight: fn(Move) -> F64) -> Operator {
 // are. That's how a Hamiltonian gets its diagonal, and how the other electrons bear on one that
 // hops. Of two hops of one spin, the first has the lower `from`.
 pub fn Operator.with_stays(space: Space, weight: fn(Move) -> F64) -> Operator {
+  Operator.using(Methods.fastest(space), space, weight)
+}
+
+pub fn Methods.fastest(space: Space) -> Methods {
   swapped = space.with_spins_swapped()
-  if swapped.row_count() / 4 > space.row_count() {
-    Operator.by_rows(swapped, space, :down, :up, weight)
-  } else {
-    Operator.by_rows(space, none, :up, :down, weight)
+  swaps_spins = swapped.row_count() / 4 > space.row_count()
+  by_rows = if swaps_spins { swapped } else { space }
+  Methods {
+    swaps_spins,
+    listing_limit: same_spin.listing_limit(by_rows),
+    is_tall: tall_mixed_spin.suits(by_rows),
   }
 }
 
-fn Operator.by_rows(
-  space: Space,
-  original: Space?,
-  row_spin: Spin,
-  column_spin: Spin,
-  weight: fn(Move) -> F64,
-) -> Operator {
+fn Operator.using(methods: Methods, given: Space, weight: fn(Move) -> F64) -> Operator {
+  space = if methods.swaps_spins { given.with_spins_swapped() } else { given }
+  original: Space? = if methods.swaps_spins { given } else { none }
+  (row_spin, column_spin): (Spin, Spin) = if methods.swaps_spins {
+    (:down, :up)
+  } else {
+    (:up, :down)
+  }
+
   orbitals = space.ranking.orbitals
   row_weights = Weights.new(orbitals, space.up, row_spin, weight)
   column_weights = Weights.new(orbitals, space.down, column_spin, weight)
   var row_tiles = List<Tiles>(), column_tiles = List<Tiles>()
-  if row_weights is some(weights) and same_spin.is_worth_listing(space, weights) {
+  if row_weights is some(weights) and same_spin.members_per_row(weights) <= methods.listing_limit {
     row_tiles = same_spin.list_tiles(space, weights)
   }
 
@@ -84,7 +97,7 @@ fn Operator.by_rows(
     column_tiles = same_spin.list_tiles(space.with_spins_swapped(), weights)
   }
 
-  mixed = Mixed.new(space, (row, column) => {
+  mixed = Mixed.new(space, methods.is_tall, (row, column) => {
     (up, down) = if row_spin is :up { (row, column) } else { (column, row) }
     weight(:double(Hop { ..up, spin: :up }, Hop { ..down, spin: :down }))
   })
@@ -92,8 +105,8 @@ fn Operator.by_rows(
   Operator { space, original, row_weights, row_tiles, column_weights, column_tiles, mixed }
 }
 
-fn Mixed.new(space: Space, weight: fn(Hop, Hop) -> F64) -> Mixed {
-  if tall_mixed_spin.suits(space) {
+fn Mixed.new(space: Space, is_tall: Bool, weight: fn(Hop, Hop) -> F64) -> Mixed {
+  if is_tall {
     :tall(TallMixedSpin.new(space, weight))
   } else {
     :general(MixedSpin.new(space, weight))

@@ -120,6 +120,82 @@ test "the method for tall blocks gives the plain version's result" {
   })
 }
 
+// Each choice of methods that can work on a space.
+fn all_methods(space: Space) -> List<Methods> {
+  var all = List<Methods>()
+  for swaps_spins in [false, true] {
+    for listing_limit in [0, Int.max_value()] {
+      for is_tall in [false, true] { all.push(Methods { swaps_spins, listing_limit, is_tall }) }
+    }
+  }
+
+  all.filter(methods => not methods.is_tall or (space.up > 0 and space.down > 0))
+}
+
+// Each spin is empty, has one electron, is about half full, has two holes or one, or is full.
+fn any_filling(labels: [Label; 7]) -> Space {
+  (ups, downs) = (each(0, 1, 3, 5, 6, 7), each(0, 1, 2, 5, 6, 7))
+  lowest = Arrangement { up: (u64(1) << ups) - 1, down: (u64(1) << downs) - 1 }
+  Space.new(Orbitals.labeled(labels), ups, downs, plain.label_of(labels, lowest))
+}
+
+test "an operator uses the methods that it's given" {
+  space = Space.new(Orbitals.unlabeled(4), 2, 1)
+  methods = all_methods(space)[each(0..8)]
+  operator = Operator.using(methods, space, _ => 1.0)
+  expect (operator.original is not none) == methods.swaps_spins
+  expect operator.row_tiles.is_empty() == (methods.listing_limit == 0)
+  expect (operator.mixed is :tall(_)) == methods.is_tall
+}
+
+fn expect_plain_result_by_all_methods(space: Space, input: [F64], weight: fn(Move) -> F64) {
+  expected = plain_applied(space, input, true, weight)
+  for methods in all_methods(space) {
+    expect applied(Operator.using(methods, space, weight), input) == expected
+  }
+}
+
+test "every method gives the plain version's result, however full each spin is" {
+  space = any_filling(each([0, 0, 0, 0, 0, 0, 0], [0, 1, 2, 0, 1, 0, 5]))
+  input = scrambled_vector(space.size)
+  expect_plain_result_by_all_methods(space, input, move => scrambled_weight(move, 5))
+}
+
+// A method skips its work for each kind of move that has no weight.
+data Kinds {
+  up_singles: Bool,
+  down_singles: Bool,
+  up_doubles: Bool,
+  down_doubles: Bool,
+  mixed: Bool,
+}
+
+fn Kinds.has(self, move: Move) -> Bool {
+  match move {
+    :single(hop) => if hop.spin is :up { @up_singles } else { @down_singles }
+    :double(first, second) if first.spin != second.spin => @mixed
+    :double(first, _) => if first.spin is :up { @up_doubles } else { @down_doubles }
+  }
+}
+
+test "every method gives the plain version's result, whichever moves have weights" (
+  drawn: [Label; 7],
+  ups: u8,
+  downs: u8,
+  skipped: Kinds,
+  is_sparse: Bool,
+  seed: u64,
+) {
+  orbitals = Orbitals.labeled(drawn.map(label => label & 0b101))
+  member = Arrangement { up: ups % 128, down: downs % 128 }
+  space =
+    Space.new(orbitals, member.up.count_ones(), member.down.count_ones(), orbitals.label_of(member))
+  expect_plain_result_by_all_methods(space, scrambled_vector(space.size), move => {
+    weight = scrambled_weight(move, seed)
+    if skipped.has(move) or (is_sparse and weight < 96.0) { 0.0 } else { weight }
+  })
+}
+
 test "a vector of the wrong size is refused" {
   operator = Operator.new(Space.new(Orbitals.unlabeled(2), 1, 0), _ => 1.0)
   var output = [7.0, 7.0]

@@ -24,12 +24,16 @@ pub type Tiles { heads: List<Head> = [], members: List<Member> = [] }
 
 data Head { table: Label, size: u16 }
 
-// Whether a space's rows fill enough panels to share among the cores, and its tiles would take only
-// a fraction of a vector's memory.
-pub fn is_worth_listing(space: Space, weights: Weights) -> Bool {
+// The most members for each row that are worth listing. A space's rows have to fill enough panels
+// to share among the cores, and its tiles should take only a fraction of a vector's memory.
+pub fn listing_limit(space: Space) -> Int {
+  columns = space.size / max(space.row_count(), 1)
+  if columns >= 4 * panel_width { columns / 6 } else { 0 }
+}
+
+pub fn members_per_row(weights: Weights) -> Int {
   pairs = weights.particles * (weights.particles - 1) / 2
-  members_per_row = if weights.lifted == 1 { weights.particles } else { pairs }
-  space.size / max(space.row_count(), 1) >= max(4 * panel_width, 6 * members_per_row)
+  if weights.lifted == 1 { weights.particles } else { pairs }
 }
 
 // Lists the tiles of each block.
