@@ -26,23 +26,34 @@ fn applied(operator: Operator, input: [F64]) -> List<F64> {
   output
 }
 
-// Sends each amplitude along each of the plain version's moves.
+// Sends each amplitude along each of the plain version's moves, and visits the index that it
+// reaches and what it adds there.
+fn each_plain_term(
+  space: Space,
+  input: [F64],
+  has_stays: Bool,
+  weight: fn(Move) -> F64,
+  visit: fn(Int, F64),
+) {
+  var indexes = Map<Arrangement, Int>()
+  space.each((index, arrangement) => { indexes[arrangement] = index })
+  for start, source in indexes {
+    if input[source] == 0.0 { continue }
+    for (move, end) in plain.moves_from(space.ranking.orbitals.size, start, has_stays) {
+      target = indexes.get(end.arrangement) else continue
+      visit(target, weight(move) * input[source] * if end.sign is :plus { 1.0 } else { -1.0 })
+    }
+  }
+}
+
 fn plain_applied(
   space: Space,
   input: [F64],
   has_stays: Bool,
   weight: fn(Move) -> F64,
 ) -> List<F64> {
-  var indexes = Map<Arrangement, Int>(), output = List.filled(input.size, 0.0)
-  space.each((index, arrangement) => { indexes[arrangement] = index })
-  for start, source in indexes {
-    if input[source] == 0.0 { continue }
-    for (move, end) in plain.moves_from(space.ranking.orbitals.size, start, has_stays) {
-      target = indexes.get(end.arrangement) else continue
-      output[target] += weight(move) * input[source] * if end.sign is :plus { 1.0 } else { -1.0 }
-    }
-  }
-
+  var output = List.filled(input.size, 0.0)
+  each_plain_term(space, input, has_stays, weight, (target, term) => { output[target] += term })
   output
 }
 
@@ -296,4 +307,43 @@ test "stays count each electron once, and each pair of electrons once" {
 
   input = scrambled_vector(space.size)
   expect applied(operator, input) == input.map(amplitude => 510.0 * amplitude)
+}
+
+// It has either sign, a size from 0.5 to 1, and digits all the way down.
+fn fractional_weight(move: Move, seed: u64) -> F64 {
+  whole = scrambled_weight(move, seed)
+  (0.75 + 0.25 * (whole + 0.1).sin()) * if whole < 0.0 { -1.0 } else { 1.0 }
+}
+
+// Each item may be off by a little of the terms that were added up for it, and by nothing else. The
+// amplitudes span 40 powers of ten, so this shows if a large one reaches the wrong item and is then
+// taken out again.
+fn expect_rounded_result(space: Space, weight: fn(Move) -> F64) {
+  var rng = random.new(space.size)
+  input = List.filled_by(space.size, _ => (rng.float() - 0.5) * (10.0).powi(rng.below(41) - 20))
+  var sums = List.filled(space.size, 0.0), sizes = List.filled(space.size, 0.0)
+  each_plain_term(space, input, true, weight, (target, term) => {
+    sums[target] += term
+    sizes[target] += term.abs()
+  })
+
+  for methods in all_methods(space) {
+    for at, item in applied(Operator.using(methods, space, weight), input) {
+      expect (item - sums[at]).abs() <= 16.0 * F64.epsilon() * sizes[at]
+    }
+  }
+}
+
+test "with fractional weights, every method is within rounding of the plain version" {
+  space = any_filling(each([0, 0, 0, 0, 0, 0, 0], [0, 1, 2, 0, 1, 0, 5]))
+  expect_rounded_result(space, move => fractional_weight(move, 6))
+}
+
+// Stays are left out, since the notes allow an enormous one to cost precision elsewhere.
+test "an enormous weight costs no precision where its move doesn't lead" {
+  space = any_filling(each([0, 0, 0, 0, 0, 0, 0], [0, 1, 2, 0, 1, 0, 5]))
+  expect_rounded_result(space, move => {
+    if move.has_stay() { return 0.0 }
+    fractional_weight(move, 7) * (1.5).pow(scrambled_weight(move, 8))
+  })
 }
