@@ -8,7 +8,7 @@ import ./space { Space }
 import ./symmetry { Label }
 
 pub const max_targets = 8
-const max_cores = 5
+pub const max_cores = 5
 
 // A tile's sums have to fit in the vector registers, along with what's being multiplied.
 pub const max_sums = 21

@@ -1,59 +1,12 @@
 import random
 import ./moves { Arrangement }
 import ./plain { up }
+import ./plain_operator { each_plain_term, plain_applied, scrambled_vector, scrambled_weight }
 import ./symmetry { Orbitals }
-
-// Weights and amplitudes are small whole numbers, so sums are exact in any order. A move and its
-// reverse get unrelated weights, and so do two ways of writing one move.
-fn scrambled_weight(move: Move, seed: u64) -> F64 {
-  var hash = seed
-  for hop in plain.hops_of(move) {
-    hash = (hash +% u64(1 + Int(hop.spin) + 2 * hop.from + 128 * hop.to)) *% 0x9e37_79b9_7f4a_7c15
-    hash ^= hash >> 32
-  }
-
-  F64(Int(hash % 201) - 100)
-}
-
-fn scrambled_vector(size: Size) -> List<F64> {
-  var rng = random.new(size)
-  List.filled_by(size, _ => F64(rng.below(2001) - 1000))
-}
 
 fn applied(operator: Operator, input: [F64]) -> List<F64> {
   var output = List.filled(input.size, 0.0 / 0.0)  // None of this may be left, or added to.
   operator.apply(input, edit output)
-  output
-}
-
-// Sends each amplitude along each of the plain version's moves, and visits the index that it
-// reaches and what it adds there.
-fn each_plain_term(
-  space: Space,
-  input: [F64],
-  has_stays: Bool,
-  weight: fn(Move) -> F64,
-  visit: fn(Int, F64),
-) {
-  var indexes = Map<Arrangement, Int>()
-  space.each((index, arrangement) => { indexes[arrangement] = index })
-  for start, source in indexes {
-    if input[source] == 0.0 { continue }
-    for (move, end) in plain.moves_from(space.ranking.orbitals.size, start, has_stays) {
-      target = indexes.get(end.arrangement) else continue
-      visit(target, weight(move) * input[source] * if end.sign is :plus { 1.0 } else { -1.0 })
-    }
-  }
-}
-
-fn plain_applied(
-  space: Space,
-  input: [F64],
-  has_stays: Bool,
-  weight: fn(Move) -> F64,
-) -> List<F64> {
-  var output = List.filled(input.size, 0.0)
-  each_plain_term(space, input, has_stays, weight, (target, term) => { output[target] += term })
   output
 }
 
@@ -105,6 +58,7 @@ test "wide rows, long jobs and wide labels give the plain version's result" {
   var input = List.filled(space.size, 0.0)
   for step in 0..12 { input[(space.size - 1) * step / 11] = F64(step + 1) }
   expect_plain_result(space, input, move => scrambled_weight(move, 2))
+  expect_plain_result_by_all_methods(space, input, move => scrambled_weight(move, 2))
 }
 
 // An operator only chooses this method for spaces that are too large for the plain version.

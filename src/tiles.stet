@@ -4,7 +4,7 @@ import cpu/simd512
 import ./panels { lanes }
 
 // The sums for this many targets, and this many vectors of each, fit in the registers.
-const max_height = 8
+pub const max_height = 8
 pub const max_depth = 3
 
 // A panel for these tiles has this many lanes.
