@@ -68,7 +68,6 @@ pub type Ascending { pub readonly word: ProofOnly<Word>, remaining: Word }
 pub inline fn ascending(word: Word) -> Ascending {
   claim result.word == word and has_none(word, 0, result.upcoming())
 
-  proof a_word_is_its_own_top(word)
   Ascending { word: proof_only(word), remaining: word }
 }
 

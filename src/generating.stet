@@ -107,11 +107,9 @@ inline fn Orbitals.each_double<E>(
   holes = ~word & bits.below(@size)
   spec due = first_hop_of(move)
   for from in bits.ascending(word) {
-    invariant _rest.word == word and lists.are_right(self) and lists.word == old lists.word
     invariant tally.is_raised(old tally, is_due and due.from < _rest.upcoming())
 
     for to in bits.ascending(holes) {
-      invariant _rest.word == holes and lists.are_right(self) and lists.word == old lists.word
       invariant tally.is_raised(old tally, is_due and (due.from, due.to) < (from, _rest.upcoming()))
 
       // The first hop may do anything to the label, as long as the second undoes it.
@@ -150,16 +148,13 @@ inline fn Orbitals.each_same_spin_double<E>(
     invariant done >= run.start and tally.is_raised(old tally, is_due and place < done)
 
     later = lists.hops_above(first, done) & bits.below(min(run.end - done, block_size))
-    prove if is_due and done <= place < done + block_size { has_bit(later, place - done) }
     for at in bits.ascending(later) {
-      invariant _rest.word == later
       invariant tally.is_raised(
         old tally,
         is_due and place < done + min(_rest.upcoming(), block_size),
       )
 
       second = lists.hop(done + at, first.spin)
-      prove at < block_size
       proof a_place_has_a_double(doubles, lists, run, done + at, move)
       tally.offer(start, :double(first, second), middle.then(second), visit)
     }
@@ -234,13 +229,11 @@ fn HopLists.list(edit self, orbitals: Orbitals, change: Label) {
 
   (word, start) = (@word, @count)
   for from in bits.ascending(word) {
-    invariant _rest.word == word and @word == word
     invariant @is_listing(orbitals, change, start, order_of(_rest.upcoming(), 0))
 
     ends = ~word & orbitals.destinations(from, change)
     proof the_mask_has_a_run(orbitals, word, change, from)
     for to in bits.ascending(ends) {
-      invariant _rest.word == ends and @word == word
       invariant @is_listing(orbitals, change, start, order_of(from, _rest.upcoming()))
 
       spec before = self

@@ -8,8 +8,6 @@ pub fn each_move_agrees_with_after(orbitals: Orbitals, start: Arrangement) -> Bo
 
   var is_right = true
   orbitals.each_move(start, (move, end) => {
-    invariant is_right
-
     if start.after(move) != end { is_right = false }
   })
 

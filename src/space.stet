@@ -138,6 +138,7 @@ pub inline fn Space.each<E>(self, visit: fn(Int, Arrangement) fails E) fails E {
       spec start = index
       prove start + block.columns <= end_of(block) <= @size
       for column in 0..kept {
+        // A row's indexes are in the order of its columns.
         invariant index == start + column
 
         proof a_row_and_a_column_give_an_index(self, label, row, column, up, downs[column])

@@ -9,7 +9,7 @@ proof fn moving_keeps_the_count(word: Word, from: Orbital, to: Orbital) {
   require can_move(word, from, to)
   claim (word ^ only(from) ^ only(to)).count_ones() == word.count_ones()
 
-  flipping_changes_the_count(word, from)
+  flipping_changes_the_count(word, from)             // This takes one away.
   flipping_changes_the_count(word ^ only(from), to)  // This puts back the one that was taken.
   prove not has(word ^ only(from), to) by bits
 }
@@ -19,13 +19,6 @@ spec fn is_top_of(word: Word, top: Word) -> Bool {
   opaque
 
   top == word & ~below(top.trailing_zeros())
-}
-
-proof fn a_word_is_its_own_top(word: Word) {
-  claim is_top_of(word, word)
-  claim every at in 0..64 { not (at < word.trailing_zeros() and has_bit(word, at)) } by bits
-
-  prove word == word & ~below(word.trailing_zeros()) by bits
 }
 
 proof fn the_next_orbital_follows(word: Word, top: Word) {

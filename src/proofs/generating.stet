@@ -150,9 +150,6 @@ proof fn the_mask_has_a_run(orbitals: Orbitals, word: Word, change: Label, from:
 
   claim every to in 0..max_orbitals {
     has_bit(ends, to) == orbitals.is_in_run(word, change, from, to)
-  } by {
-    (a, b) = (orbitals.labels[from], orbitals.labels[to])
-    prove (b == a ^ change) == (a ^ b == change) by bits
   }
 }
 
@@ -174,8 +171,6 @@ proof fn pushing_lists_a_hop(
   prove every other, run in before.runs {
     if run.is_listed { after.has_run(orbitals, Label(other), run) }
   } by {
-    prove Label(other) != change and run.end <= start
-    prove before.has_run(orbitals, Label(other), run)
     pushing_keeps_a_run(before, after, orbitals, Label(other), run, from, to)
   }
 }

@@ -258,11 +258,8 @@ proof fn ranks_are_in_order_below(orbitals: Orbitals, a: Word, b: Word, end: Cou
   require a & bits.below(end) < b & bits.below(end)
   claim rank_below(orbitals, a, end) < rank_below(orbitals, b, end)
 
-  prove end > 0 by bits
-
   top = end - 1
   if has_bit(a, top) == has_bit(b, top) {
-    prove a & bits.below(top) < b & bits.below(top) by bits
     xor_undoes_itself(orbitals.label_below(a, top), orbitals.label(top))
     xor_undoes_itself(orbitals.label_below(b, top), orbitals.label(top))
     ranks_are_in_order_below(orbitals, a, b, top)
@@ -328,9 +325,6 @@ proof fn filling_a_hole_adds_one(
   claim has_rank(orbitals, next, word.count_ones(), orbitals.label_below(word, 64), rank + 1)
 
   ranking_undoes_unranking_below(orbitals, hole, electrons - 1, rest, 0)
-  prove every at in 0..64 {
-    has_bit(next, at) == ((at > hole and has_bit(word, at)) or at == hole or has_bit(lowest, at))
-  } by bits
 
   higher_bits_are_ignored(orbitals, next, lowest, hole)
   xor_undoes_itself(label, orbitals.label(hole))
