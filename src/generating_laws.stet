@@ -64,7 +64,7 @@ spec fn standard_form(move: Move) -> Move {
 }
 
 pub proof fn a_standard_move_leads_wherever_any_does(start: Arrangement, move: Move) {
-  claim if start.after(move) is some(end) and not move.has_stay() {
+  claim if start.after(move) is some(end) and not has_hop(move, hop => hop.from == hop.to) {
     is_standard(standard_form(move))
       and start.after(standard_form(move)) is some(same)
       and same.arrangement == end.arrangement
