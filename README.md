@@ -84,19 +84,37 @@ On one core, generating a move takes 1 to 5 ns, and `arrangement_at` 50 to 100 n
 
 ## What's proved
 
-The rules that compare several calls are in [src/laws.stet](src/laws.stet).
+The rules that compare several calls are in [src/laws.stet](src/laws.stet) and [src/generating_laws.stet](src/generating_laws.stet).
 
 - A move that's made by `after` keeps the electron count of each spin. Its reverse can always be made, and gets back to the start with a positive sign overall.
-- A single can be made exactly when its electron is there and either stays or has a free slot to go to. Its sign is minus exactly when it passes an odd number of electrons of its spin. A double that can be made does what its two singles do in turn.
-- Indexing and unindexing are exact inverses, and never panic. Just the arrangements that fit in a space's orbitals and have its counts and label get an index, and the indexes fill `0..size`. That holds with or without the tables.
-- The mask that filters moves drops one exactly when it changes the label. The loops that use that mask are only tested.
-- `each`, `each_move`, `after`, `index_of`, `arrangement_at` and the inner loops of `apply` never allocate, apart from what your own closure does. Those are the loops that copy or multiply amplitudes. Each of its jobs does allocate its scratch space and its lists of rows.
-- `apply` fails exactly when a vector has the wrong size, and then leaves the output alone.
+- A single can be made exactly when its electron is there and either stays or has a free slot to go to. It moves that electron and no other. Its sign is minus exactly when it passes an odd number of electrons of its spin.
+- A double can be made exactly when both of its singles can and they share no slot. It does what those two do in turn, in either order.
+- Every move that `each_move` visits comes with the arrangement and the sign that `after` gives, so the rules above hold for it too.
+- If `each_move` finishes, it has visited each move within the orbitals that keeps the label, once, and no other. Stays are left out, and a double comes in one form. Each arrangement that such a move can reach is reached by exactly one of those visited. This proof counts the moves that reach `Tally.offer`, the small helper that calls your closure.
+- Indexing and unindexing are exact inverses, and never panic. Just the arrangements that fit in a space's orbitals and have its counts and label get an index, and the indexes fill `0..size`. They go by the up word's label, then the up word, then the down word. That holds with or without the tables.
+- `each` visits every index once, in order, with the arrangement that has that index. It ends, and never panics.
+- `Space.new` says that there are too many electrons exactly when a spin has more of them than there are orbitals.
+- `each`, `each_move`, `after`, `index_of`, `arrangement_at` and the inner loops of `apply` never allocate, apart from what your own closure does. Those are the loops that copy or multiply amplitudes, including the kernel for every size of tile. Each of its jobs does allocate its scratch space and its lists of rows.
+- `apply` fails exactly when a vector has the wrong size, and then leaves the output alone. Nothing is proved about its numbers.
+
+The proofs take for granted the claims of Stet's own libraries, that parallel work gives a plain loop's result, and that memory and time don't run out. They don't assume that any of this package's code is unused.
+
+`each` and `each_move` are proved with this package's own closures. A claim of yours about what your closure does may need an `invariant` at the top of that closure.
 
 ## What's only tested
 
-- `each_move` gives each move that keeps the label once, with the right arrangement and sign, and `after` refuses just the doubles that can't be made. They're compared with a plain version that keeps electrons in a list.
-- `each` lists a space in order, and `Space.new` refuses only too many electrons, or more arrangements than an Int can count.
-- `apply` gives the plain version's numbers. On spaces too large for that, a sample of its output is checked against `each_move`. The demo's energies match a separate calculation.
+The plain version that the tests compare with keeps its electrons in a list.
 
-`each_move` and `label_of` check as they run that every electron is in one of the orbitals, and panic if not. `orbitals.can_hold(arrangement)` tells you beforehand.
+- `each_move` ends, its lists of hops never overflow, and your closure gets just the moves that the proof counts. Each move is checked with 32 electrons of each spin in 64 orbitals, where those lists are fullest.
+- `each` and `each_move` stop at your closure's first failure.
+- `Space.new` says that there are too many arrangements only if an Int can't count them.
+- `apply` doesn't panic, and gives the plain version's numbers. Every combination of its methods is forced on small spaces, and the kernel for each size of tile is given a tile of that size, so moving a threshold leaves none of them untested. The demo's energies match a separate calculation.
+- With whole numbers, those tests ask for exact answers. With fractional ones, an item may be off by 16 × `F64.epsilon()` × the sum of its terms' sizes. That's what the tests allow, and isn't a bound for all weights: [NOTES.md](NOTES.md) has two exceptions.
+- On large spaces, [test/large.sh](test/large.sh) checks every item of an optimized build's output against `each_move`, and fails if its spaces no longer reach each method. It also checks that `apply` gives the same bits on 1, 2, 3 and 7 cores. It tries only the vector instructions that the machine would use, so on one with AVX-512, `test/large.sh --no-avx512` tries the narrower ones.
+- Each method asks for a weight at most once, in one form, and never for a move that changes the label.
+
+The times and the memory under Speed were measured by hand. No test would notice if an operator began to store more.
+
+## What's checked as it runs
+
+`each_move` and `label_of` check that every electron is in one of the orbitals, and panic if not. `orbitals.can_hold(arrangement)` tells you beforehand. An index or a sum of integers that isn't proved to be in range is checked too, as many in `apply` are.
