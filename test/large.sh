@@ -5,7 +5,7 @@ set -eu
 work=$(mktemp -d)
 trap 'rm -rf "$work"' EXIT
 
-stet build test/large/main.stet -o "$work/large" "$@"
+stet build checks/large.stet -o "$work/large" "$@"
 "$work/large" check
 
 # The first line shows that the run really had that many cores, and the rest must be the same.
