@@ -8,6 +8,9 @@ pub fn each_move_agrees_with_after(orbitals: Orbitals, start: Arrangement) -> Bo
 
   var is_right = true
   orbitals.each_move(start, (move, end) => {
+    // Each call keeps this, since `Tally.offer` only passes on what `after` gives.
+    invariant is_right
+
     if start.after(move) != end { is_right = false }
   })
 
