@@ -301,3 +301,16 @@ test "an enormous weight costs no precision where its move doesn't lead" {
     fractional_weight(move, 7) * (1.5).pow(scrambled_weight(move, 8))
   })
 }
+
+// Eight orbitals have a bit of the label each, so the label says whether they're full or empty.
+test "a space that its label keeps small is quick, however many words have other labels" {
+  labels =
+    List.filled_by(48, orbital => Label(if orbital % 6 == 1 { 1 << (orbital / 6) } else { 0 }))
+  (ups, downs, label) = each((10, 0, 255), (0, 10, 255), (38, 0, 0))
+  space = Space.new(Orbitals.labeled(labels), ups, downs, Label(label))
+  expect space.size == 40 * 39 / 2
+
+  var input = List.filled(space.size, 0.0)
+  (input[0], input[100], input[779]) = (1.0, 2.0, 3.0)
+  expect_plain_result(space, input, move => scrambled_weight(move, 9))
+}
