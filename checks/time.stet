@@ -1,0 +1,108 @@
+// Checks that making and applying an operator is never far slower than following each move by
+// itself, whatever the labels are. Both are timed on this thread's CPU clock, so run it on one
+// core. Then it doesn't matter how fast or how busy the machine is.
+import cores
+import electrons { Arrangement, Label, Operator, Orbitals, Space, SpaceError }
+import random { Rng }
+import unix { Process }
+
+const drawn_spaces = 300
+const max_drawn_size = 100_000
+const max_slowdown = 10.0
+
+// The time that all of a space's moves take is worked out from about this many arrangements.
+const sample_size = 500
+
+fn main() {
+  if cores.count() != 1 { panic("set STET_CORES to 1") }
+
+  // However small a space is, an operator has to ask for the weights. This allows for that.
+  unlabeled = Orbitals.unlabeled(10)
+  allowance = seconds_by_moves(unlabeled, Space.new(unlabeled, 4, 4))
+  check_drawn_spaces(allowance)
+}
+
+fn check_drawn_spaces(allowance: F64) {
+  var rng = random.new(1), checked = 0
+  while checked < drawn_spaces {
+    labels = drawn_labels(edit rng, 8 + rng.below(57))
+    var words = [drawn_word(edit rng, labels), drawn_word(edit rng, labels)]
+    if rng.below(4) == 0 { words[rng.below(2)] = 0 }
+    member = Arrangement { up: words[0], down: words[1] }
+    space = space_of(labels, member) catch SpaceError.too_many_arrangements { continue }
+    if space.size > max_drawn_size { continue }
+    check(labels, space, allowance)
+    checked += 1
+  }
+}
+
+fn space_of(labels: [Label], member: Arrangement) -> Space {
+  orbitals = Orbitals.labeled(labels)
+  Space.new(orbitals, member.up.count_ones(), member.down.count_ones(), orbitals.label_of(member))
+}
+
+fn check(labels: [Label], space: Space, allowance: F64) {
+  by_moves = seconds_by_moves(Orbitals.labeled(labels), space)
+  slowdown = seconds_by_operator(space) / (by_moves + allowance)
+  if slowdown <= max_slowdown { return }
+  Log.line("with the labels {labels.map(label => Int(label))}")
+  Log.line("and {space.up} and {space.down} electrons whose label is {space.label},")
+  Log.line("{space.size} arrangements had a slowdown of {slowdown.round()}")
+  panic("an operator is too slow")
+}
+
+// Either all of the orbitals get a label, or just as many as a label has bits.
+fn drawn_labels(edit rng: Rng, count: Size) -> List<Label> {
+  var labels = List.filled(count, Label(0))
+  limit = if rng.below(2) == 0 { 256 } else { 1 << rng.below(8) }
+  labeled = if rng.below(2) == 0 { count } else { 8 }
+  for edit label in labels[..labeled] { label = Label(rng.below(limit)) }
+  rng.shuffle(edit labels)
+  labels
+}
+
+// A word that's close to having just the labeled orbitals has a label that few others do.
+fn drawn_word(edit rng: Rng, labels: [Label]) -> u64 {
+  (kind, is_inverted) = (rng.below(3), rng.below(2) == 0)
+  var word: u64 = 0
+  for orbital, label in labels {
+    is_chosen = match kind {
+      0 => false
+      1 => label != 0
+      else => rng.below(2) == 0
+    }
+
+    if is_chosen != is_inverted { word |= u64(1) << orbital }
+  }
+
+  for _ in 0..rng.below(5) { word ^= u64(1) << rng.below(labels.size) }
+  word
+}
+
+fn seconds_by_operator(space: Space) -> F64 {
+  input = List.filled(space.size, 1.0)
+  var output = List.filled(space.size, 0.0)
+  seconds_of(() => {
+    Operator.with_stays(space, _ => 1.0).apply(input, edit output) catch _ {
+      panic("the vectors have the space's size")
+    }
+  })
+}
+
+fn seconds_by_moves(orbitals: Orbitals, space: Space) -> F64 {
+  step = space.size.ceil_div(sample_size)
+  F64(step) * seconds_of(() => {
+    for index in 0..space.size by step {
+      start = space.arrangement_at(index) else panic("the index is in range")
+      orbitals.each_move(start, (_, end) => {
+        if space.index_of(end.arrangement) is none { panic("a move left the space") }
+      })
+    }
+  })
+}
+
+fn seconds_of(work: fn()) -> F64 {
+  start = Process.read_clock(:thread)
+  work()
+  F64(Process.read_clock(:thread) - start) / 1e9
+}
