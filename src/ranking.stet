@@ -47,6 +47,11 @@ pub inline fn Ranking.count(self, electrons: Count, label: Label) -> Int {
   if label < @counts.size { @counts[label][electrons][@orbitals.size] } else { 0 }
 }
 
+// How many words have this many electrons, with any label.
+pub fn Ranking.total(self, electrons: Count) -> Int {
+  @counts.sum(triangle => triangle[electrons][@orbitals.size])
+}
+
 // Returns a word's label and its rank.
 pub inline fn Ranking.rank(self, word: Word) -> (Label, Int) {
   require word & bits.below(@orbitals.size) == word

@@ -19,6 +19,9 @@ const wave_panels = 16
 // Among this many rows, tiles are sorted by their size, which makes the branches predictable.
 const window_rows = 256
 
+// Cores are found by trying every word, if at least one in this many has a label that's of use.
+const max_words_per_core = 16
+
 // The tiles of one block, which are listed once so that they can be applied to many panels.
 pub type Tiles { heads: List<Head> = [], members: List<Member> = [] }
 
@@ -65,12 +68,28 @@ fn Tiles.new(space: Space, weights: Weights, label: Label) -> Tiles {
   listed
 }
 
-// Visits each core, with the label of the places that complete it to a word of the block. Cores
-// that come together share many of their words, which are then in the cache.
+// Visits each core, with the label of the places that complete it to a word of the block.
 inline fn each_core(space: Space, weights: Weights, label: Label, visit: fn(Word, Label)) {
-  orbitals = space.ranking.orbitals
-  var previous: Word = 0, table = label ^ orbitals.label_of_word(weights.flip)
-  bits.each_word(orbitals.size, weights.particles - weights.lifted, core => {
+  ranking = space.ranking
+  orbitals = ranking.orbitals
+  (size, whole) = (weights.particles - weights.lifted, label ^ orbitals.label_of_word(weights.flip))
+  var useful = 0
+  for at, table in weights.tables {
+    if not table.places.is_empty() { useful += ranking.count(size, whole ^ Label(at)) }
+  }
+
+  if useful < ranking.total(size) / max_words_per_core {
+    for at, table in weights.tables {
+      if table.places.is_empty() { continue }
+      ranking.each(size, whole ^ Label(at), core => visit(core, Label(at)))
+    }
+
+    return
+  }
+
+  // In this order, cores that come together share many of their words, which are then in the cache.
+  var previous: Word = 0, table = whole
+  bits.each_word(orbitals.size, size, core => {
     table ^= orbitals.label_of_word(core ^ previous)
     previous = core
     visit(core, table)

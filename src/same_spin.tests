@@ -1,7 +1,9 @@
 // The sizes here come from the kernels' own constants, so each kernel is reached if those change.
+import ./moves { Arrangement }
 import ./plain_operator { scrambled_vector }
 import ./plain_tile { PlainTile }
 import ./same_spin_weights { Place, Table }
+import ./symmetry { Orbitals }
 import ./tiles { max_height }
 
 // The kernels only ask how many places there are.
@@ -56,4 +58,32 @@ test "a listed tile of each height adds to the columns of any number of rows" {
     expect transposed(output, rows)
       == tile.applied(transposed(input, rows)).map(added => 7.0 + added)
   }
+}
+
+// With the second labels, most blocks have too few cores for every word to be tried.
+test "each core of a block's words is visited once, with the label that completes it" {
+  labels: [Label; 12] =
+    each([0, 1, 2, 3, 0, 1, 2, 3, 0, 1, 2, 3], [1, 2, 0, 4, 8, 0, 16, 32, 0, 64, 128, 0])
+  (orbitals, has_doubles) = (Orbitals.labeled(labels), each(false, true))
+  member = Arrangement { up: each(0b1, 0b101, 0b1101_1111, 0b1111_1111_0010), down: 0 }
+  space = Space.new(orbitals, member.up.count_ones(), 0, orbitals.label_of(member))
+  weights = Weights.new(
+    orbitals,
+    space.up,
+    :up,
+    move => F64(Int(has_doubles or move is :single(_))),
+  ) else panic("some moves have weights")
+
+  var visited = Set<Word>()
+  each_core(space, weights, space.label, (core, table) => {
+    if visited.has(core) { panic("a core was visited twice") }
+    if orbitals.label_of_word(core ^ weights.flip) ^ table == space.label { visited.add(core) }
+  })
+
+  space.each((_, arrangement) => {
+    particles = arrangement.up ^ weights.flip
+    bits.each_word(labels.size, weights.lifted, place => {
+      if place & particles == place { expect visited.has(particles ^ place) }
+    })
+  })
 }
