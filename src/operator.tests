@@ -314,3 +314,12 @@ test "a space that its label keeps small is quick, however many words have other
   (input[0], input[100], input[779]) = (1.0, 2.0, 3.0)
   expect_plain_result(space, input, move => scrambled_weight(move, 9))
 }
+
+test "an operator is quick to make when both spins are nearly full and there are many labels" {
+  space =
+    Space.new(Orbitals.labeled(List.filled_by(64, orbital => Label(orbital))), 62, 62, label: 1)
+  var input = List.filled(space.size, 0.0)
+  input[space.size / 3] = 1.0
+  expect applied(Operator.new(space, move => scrambled_weight(move, 10)), input)
+    == plain_applied(space, input, false, move => scrambled_weight(move, 10))
+}
