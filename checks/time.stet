@@ -8,6 +8,7 @@ import unix { Process }
 
 const drawn_spaces = 300
 const max_drawn_size = 100_000
+const max_even_size = 200_000
 const max_slowdown = 10.0
 
 // The time that all of a space's moves take is worked out from about this many arrangements.
@@ -20,6 +21,27 @@ fn main() {
   unlabeled = Orbitals.unlabeled(10)
   allowance = seconds_by_moves(unlabeled, Space.new(unlabeled, 4, 4))
   check_drawn_spaces(allowance)
+
+  // Each spin is nearly empty or nearly full, in the most orbitals that there can be.
+  edges = [0, 1, 2, 62, 63, 64]
+  check_even_spaces(64, edges, edges, allowance)
+}
+
+// Checks each pair of counts, in orbitals that take their labels in turn from a few or from many.
+fn check_even_spaces(orbital_count: Size, ups: [Int], downs: [Int], allowance: F64) {
+  for label_count in [8, 64, 256] {
+    labels = List.filled_by(orbital_count, orbital => Label(orbital * 37 % label_count))
+    for up in ups {
+      for down in downs {
+        space = space_of(labels, Arrangement { up: lowest(up), down: lowest(down) })
+        if space.size <= max_even_size { check(labels, space, allowance) }
+      }
+    }
+  }
+}
+
+fn lowest(count: Int) -> u64 {
+  if count == 0 { 0 } else { u64.max_value() >> (64 - count) }
 }
 
 fn check_drawn_spaces(allowance: F64) {
