@@ -60,14 +60,11 @@ pub inline fn Shape.number_count(self) -> Size {
 
 // The columns are the up words of `space` that have this label.
 pub fn ColumnHops.new(space: Space, label: Label, groups: [Group]) -> ColumnHops {
-  var tiles = List<Tile>()
+  if groups.is_empty() { return ColumnHops {} }
+  var tiles = List<Tile>(), columns = List<Word>()
+  space.ranking.each(space.up, label, word => columns.push(word))
   for number, group in groups {
-    var cores = List<Word>(), done = 0
-    core_label = label ^ space.ranking.orbitals.label(group.targets.trailing_zeros())
-    space.ranking.each(space.up - 1, core_label, core => {
-      if group.targets & ~core != 0 and group.sources & ~core != 0 { cores.push(core) }
-    })
-
+    var cores = group.cores_of(columns), done = 0
     while done < cores.size {
       tile = Tile.new(number, group, edit cores[done..].first_items(search_length))
       done += tile.core_count
@@ -80,6 +77,23 @@ pub fn ColumnHops.new(space: Space, label: Label, groups: [Group]) -> ColumnHops
   hops.numbers.reserve(tiles.sum(tile => tile.shape().number_count()))
   for tile in tiles { hops.push(space, groups[tile.group], tile) }
   hops
+}
+
+// The cores that a target completes to one of the columns and that have a hole for a source, in
+// order.
+fn Group.cores_of(self, columns: [Word]) -> List<Word> {
+  var cores = List<Word>()
+  for word in columns {
+    // A core is taken from just one column, which is the one that fills its lowest free target.
+    lowest_targets = @targets & bits.below((@targets & ~word).trailing_zeros())
+    bits.each_orbital(lowest_targets, target => {
+      core = word ^ bits.only(target)
+      if @sources & ~core != 0 { cores.push(core) }
+    })
+  }
+
+  cores.sort()
+  cores
 }
 
 // Makes a tile for the first core and those that suit it best, which it moves to the front.
