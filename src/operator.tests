@@ -323,3 +323,12 @@ test "an operator is quick to make when both spins are nearly full and there are
   expect applied(Operator.new(space, move => scrambled_weight(move, 10)), input)
     == plain_applied(space, input, false, move => scrambled_weight(move, 10))
 }
+
+test "a space that has many short rows is quick, however many labels they're spread over" {
+  labels = List.filled_by(20, orbital => Label(orbital * 37 % 256))
+  space = Space.new(Orbitals.labeled(labels), 10, 2)
+  var input = List.filled(space.size, 0.0)
+  input[space.size / 3] = 1.0
+  expect applied(Operator.with_stays(space, move => scrambled_weight(move, 11)), input)
+    == plain_applied(space, input, true, move => scrambled_weight(move, 11))
+}
