@@ -25,6 +25,10 @@ fn main() {
   // Each spin is nearly empty or nearly full, in the most orbitals that there can be.
   edges = [0, 1, 2, 62, 63, 64]
   check_even_spaces(64, edges, edges, allowance)
+
+  // One spin has very many words, and the other has few.
+  check_even_spaces(21, [10], [0, 1, 20, 21], allowance)
+  check_even_spaces(20, [1, 2], [10], allowance)
 }
 
 // Checks each pair of counts, in orbitals that take their labels in turn from a few or from many.
