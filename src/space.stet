@@ -169,6 +169,8 @@ internal fn Space.are_linked(self, label: Label, change: Label) -> Bool {
   not @blocks[label].is_empty() and not @blocks[label ^ change].is_empty()
 }
 
+internal fn Space.block_count(self) -> Size { @blocks.count(block => not block.is_empty()) }
+
 internal fn Space.row_count(self) -> Int {
   @blocks.sum(block => if block.is_empty() { 0 } else { block.rows })
 }

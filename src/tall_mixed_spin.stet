@@ -19,6 +19,11 @@ const max_columns = 256
 // With fewer rows, too few of them would have the same hops.
 const min_rows = 40_000
 
+// Each block's jobs list the spectators of every label, and more labels also make more passes. So
+// an average block must have at least one in this many of all the up words, as it does with 8
+// labels.
+const max_words_per_row = 15
+
 // Blocks are halved until there are this many jobs, and each has at most this many rows.
 const min_jobs = 4
 const max_job_rows = 64_000
@@ -64,6 +69,7 @@ pub fn suits(space: Space) -> Bool {
     and size <= 3 * space.up <= 2 * size
     and space.row_count() >= min_rows
     and space.blocks.all(block => block.is_empty() or block.columns <= max_columns)
+    and space.row_count() / space.block_count() >= space.ranking.total(space.up) / max_words_per_row
 }
 
 // `weight` is given a row hop and a column hop.
@@ -186,7 +192,7 @@ pub fn TallMixedSpin.add(self, space: Space, input: [F64], edit output: [F64]) {
 
 fn jobs_of(space: Space) -> List<Job> {
   size = space.ranking.orbitals.size
-  var free = size, count = space.blocks.count(block => not block.is_empty())
+  var free = size, count = space.block_count()
   while free > 0 and count < max(min_jobs, space.row_count() / max_job_rows) {
     (free, count) = (free - 1, 2 * count)
   }
