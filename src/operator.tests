@@ -1,4 +1,5 @@
 import random
+import sim
 import ./moves { Arrangement }
 import ./plain { up }
 import ./plain_operator { each_plain_term, plain_applied, scrambled_vector, scrambled_weight }
@@ -331,4 +332,17 @@ test "a space that has many short rows is quick, however many labels they're spr
   input[space.size / 3] = 1.0
   expect applied(Operator.with_stays(space, move => scrambled_weight(move, 11)), input)
     == plain_applied(space, input, true, move => scrambled_weight(move, 11))
+}
+
+// The down spin is full, so each row has one column.
+fn bytes_per_tall_row(orbital_count: Size) -> Int {
+  space = Space.new(Orbitals.unlabeled(orbital_count), orbital_count / 2, orbital_count)
+  tall = TallMixedSpin.new(space, (row, _) => F64(Int(row == up(0, 1))))
+  input = List.filled(space.size, 1.0)
+  var output = List.filled(space.size, 0.0)
+  sim.bytes_allocated(() => tall.add(space, input, edit output)) / space.size
+}
+
+test "the method for tall blocks lists no more for each row when there are more rows" {
+  expect bytes_per_tall_row(23) <= bytes_per_tall_row(20)
 }
