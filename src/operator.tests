@@ -346,3 +346,33 @@ fn bytes_per_tall_row(orbital_count: Size) -> Int {
 test "the method for tall blocks lists no more for each row when there are more rows" {
   expect bytes_per_tall_row(23) <= bytes_per_tall_row(20)
 }
+
+// Just one hop of each spin has weights, so that a large space is quick.
+fn bytes_per_amplitude(orbital_count: Size, ups: Size, downs: Size, label_count: Size) -> F64 {
+  labels = List.filled_by(orbital_count, orbital => Label(orbital % label_count))
+  space = Space.new(Orbitals.labeled(labels), ups, downs)
+  operator = Operator.new(space, move => {
+    F64(Int(plain.hops_of(move).all(hop => hop.from == 0 and hop.to == 2)))
+  })
+
+  input = List.filled(space.size, 1.0)
+  var output = List.filled(space.size, 0.0)
+  F64(sim.bytes_allocated(() => operator.apply(input, edit output))) / F64(space.size)
+}
+
+// This counts what's freed again too, so it shows if each job lists something for the whole space.
+test "all that apply allocates grows no faster than the space, whatever its shape" {
+  set_time_limit(120s)
+  (small, large) = each(
+    ((10, 5, 5), (12, 6, 6)),
+    ((14, 7, 2), (17, 8, 2)),
+    ((16, 8, 0), (20, 10, 0)),
+    ((16, 1, 13), (24, 1, 20)),
+    ((20, 10, 20), (23, 11, 23)),
+    ((20, 20, 10), (23, 23, 12)),
+  )
+
+  label_count = each(1, 2)
+  expect bytes_per_amplitude(large.0, large.1, large.2, label_count)
+    <= 1.5 * bytes_per_amplitude(small.0, small.1, small.2, label_count)
+}
