@@ -233,10 +233,10 @@ fn TallMixedSpin.add_pass(
   watching = bits.below(orbitals.size) & ~pass.active
   for count in max(1, space.up - watching.count_ones())..=min(space.up, pass.active.count_ones()) {
     actives = words_by_label(orbitals, pass.active, count)
-    for label, all_spectators in words_by_label(orbitals, watching, space.up - count) {
-      spectators = job.owned(all_spectators, watching)
+    owned_actives = job.owned_words(orbitals, pass.active, count)
+    for label, spectators in job.owned_words(orbitals, watching, space.up - count) {
       targets = Planes {
-        words: job.owned(actives[label ^ job.label], pass.active),
+        words: owned_actives[label ^ job.label],
         start: -job.first_row * to.columns,
         columns: to.columns,
       }
@@ -271,12 +271,20 @@ fn TallMixedSpin.add_pass(
   }
 }
 
-// The words that have `count` electrons in `allowed`, in order, in a list for each label.
-fn words_by_label(orbitals: Orbitals, allowed: Word, count: Count) -> List<List<Word>> {
+// The words of `count` electrons that fill `full` and have the rest in `allowed`. They're in order,
+// in a list for each label.
+fn words_by_label(
+  orbitals: Orbitals,
+  allowed: Word,
+  count: Count,
+  full: Word = 0,
+) -> List<List<Word>> {
   var places = List<Word>(), lists = List.filled(orbitals.label_limit(), List<Word>())
   bits.each_orbital(allowed, orbital => places.push(bits.only(orbital)))
-  bits.each_word(places.size, count, choice => {
-    var word: Word = 0
+  rest = count - full.count_ones()
+  if not 0 <= rest <= places.size { return lists }
+  bits.each_word(places.size, rest, choice => {
+    var word = full
     bits.each_orbital(choice, at => { word |= places[at] })
     lists[orbitals.label_of_word(word)].push(word)
   })
@@ -285,8 +293,8 @@ fn words_by_label(orbitals: Orbitals, allowed: Word, count: Count) -> List<List<
 }
 
 // The words of some of the orbitals that are parts of the job's rows.
-fn Job.owned(self, words: [Word], orbitals: Word) -> List<Word> {
-  words.filter(word => word & @fixed == @prefix & orbitals)
+fn Job.owned_words(self, orbitals: Orbitals, allowed: Word, count: Count) -> List<List<Word>> {
+  words_by_label(orbitals, allowed & ~@fixed, count, full: allowed & @prefix)
 }
 
 fn Batch.new(spectators: [Word]) -> Batch {
