@@ -376,3 +376,13 @@ test "all that apply allocates grows no faster than the space, whatever its shap
   expect bytes_per_amplitude(large.0, large.1, large.2, label_count)
     <= 1.5 * bytes_per_amplitude(small.0, small.1, small.2, label_count)
 }
+
+test "an enormous penalty on an orbital leaves the energy alone where it's empty" {
+  space = Space.new(Orbitals.unlabeled(4), 3, 0)  // Only its first word leaves orbital 3 empty.
+  operator = Operator.with_stays(space, move => match move {
+    :single(hop) if hop.is_stay() => if hop.from == 3 { 1e20 } else { 0.25 }
+    else => 0.0
+  })
+
+  expect applied(operator, [1.0, 1.0, 0.0, 0.0]) == [0.75, 1e20, 0.0, 0.0]
+}
