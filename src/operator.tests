@@ -294,13 +294,26 @@ test "with fractional weights, every method is within rounding of the plain vers
   expect_rounded_result(space, move => fractional_weight(move, 6))
 }
 
-// Stays are left out, since the notes allow an enormous one to cost precision elsewhere.
+// The notes allow an enormous weight for such a move to cost precision elsewhere.
+fn is_hop_beside_stay_of_nearly_full_spin(space: Space, move: Move) -> Bool {
+  :double(first, second) = move else return false
+  electrons = if first.spin is :up { space.up } else { space.down }
+  first.spin == second.spin
+    and first.is_stay() != second.is_stay()
+    and 3 * electrons > 2 * space.ranking.orbitals.size
+}
+
 test "an enormous weight costs no precision where its move doesn't lead" {
   space = any_filling(each([0, 0, 0, 0, 0, 0, 0], [0, 1, 2, 0, 1, 0, 5]))
-  expect_rounded_result(space, move => {
-    if move.has_stay() { return 0.0 }
-    fractional_weight(move, 7) * (1.5).pow(scrambled_weight(move, 8))
-  })
+
+  // The weights of one kind could hide a loss in another, so each kind also gets a run to itself.
+  for (weighs_stays, weighs_others) in [(false, true), (true, false), (true, true)] {
+    expect_rounded_result(space, move => {
+      is_weighed = if move.has_stay() { weighs_stays } else { weighs_others }
+      if not is_weighed or is_hop_beside_stay_of_nearly_full_spin(space, move) { return 0.0 }
+      fractional_weight(move, 7) * (1.5).pow(scrambled_weight(move, 8))
+    })
+  }
 }
 
 // Eight orbitals have a bit of the label each, so the label says whether they're full or empty.
