@@ -20,5 +20,5 @@
 - Each double is generated and weighed in one form. The up hop is first. If both have one spin, the first has the lower `from`, and unless one is a stay, the lower `to` as well.
 - A move and its reverse are weighed separately, so an operator needn't be symmetric. A move that changes the label is never weighed.
 - `apply` gives the same bits on any number of cores.
-- Weights and amplitudes aren't checked for being finite. One that isn't may spoil other items of the output than it would with a stored matrix, since some products with 0 are worked out and some are skipped. Some sums are up to 420 times too large until they're divided, so they overflow that much sooner.
-- Rounding in `apply` is relative to the weights that are combined. If a spin fills over two thirds of the orbitals, the weights of its stays are added up and those of the empty orbitals taken back. So an enormous weight for a stay also costs precision in arrangements that don't have that electron.
+- Weights and amplitudes aren't checked for being finite. One that isn't may spoil other items of the output than it would with a stored matrix, since some products with 0 are worked out and some are skipped. Some sums are up to 63 times too large until they're divided, so they overflow that much sooner.
+- Rounding in `apply` is relative to an item's own terms, with one exception. If a spin fills over two thirds of the orbitals, an enormous weight for a hop beside a stay of that spin also costs that hop precision where the stay's orbital is empty.

@@ -4,6 +4,7 @@
 // kernels keep tables for the columns, so if there are far more of those than rows, the vector is
 // transposed, and they run on a space whose spins are swapped.
 import parallel
+import ./diagonal { Diagonal }
 import ./mixed_spin { MixedSpin }
 import ./moves { Hop, Move, Spin }
 import ./same_spin { Tiles }
@@ -33,6 +34,7 @@ pub type Operator {
   row_tiles: List<Tiles>,
   column_weights: Weights?,
   column_tiles: List<Tiles>,
+  diagonal: Diagonal?,
   mixed: Mixed,
 }
 
@@ -97,12 +99,22 @@ fn Operator.using(methods: Methods, given: Space, weight: fn(Move) -> F64) -> Op
     column_tiles = same_spin.list_tiles(space.with_spins_swapped(), weights)
   }
 
+  diagonal = Diagonal.new(space, row_spin, column_spin, weight)
   mixed = Mixed.new(space, methods.is_tall, (row, column) => {
     (up, down) = if row_spin is :up { (row, column) } else { (column, row) }
     weight(:double(Hop { ..up, spin: :up }, Hop { ..down, spin: :down }))
   })
 
-  Operator { space, original, row_weights, row_tiles, column_weights, column_tiles, mixed }
+  Operator {
+    space,
+    original,
+    row_weights,
+    row_tiles,
+    column_weights,
+    column_tiles,
+    diagonal,
+    mixed,
+  }
 }
 
 fn Mixed.new(space: Space, is_tall: Bool, weight: fn(Hop, Hop) -> F64) -> Mixed {
@@ -137,8 +149,8 @@ fn Operator.multiply(self, input: [F64], edit output: [F64]) {
   @move_between_rows(input, edit output)
   each_job(@space, job_rows, edit output, (label, first_row, edit rows) => {
     block = @space.blocks[label]
+    same_rows = input[block.start + first_row * block.columns..][..rows.size]
     if @column_weights is some(weights) {
-      same_rows = input[block.start + first_row * block.columns..][..rows.size]
       @column_tiles[label ^ @space.label].move_within_rows(
         weights,
         block.columns,
@@ -147,6 +159,7 @@ fn Operator.multiply(self, input: [F64], edit output: [F64]) {
       )
     }
 
+    if @diagonal is some(stays) { stays.add(@space, label, first_row, same_rows, edit rows) }
     if @mixed is :general(mixed) { mixed.add(@space, label, first_row, input, edit rows) }
   })
 

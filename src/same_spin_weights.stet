@@ -16,7 +16,13 @@ pub data Table { places: List<Place>, items: List<F64> }
 // Putting particles in a place flips the sign for each electron in `passed`.
 pub data Place { orbitals: Word, passed: Word }
 
-// Returns none if the spin has no move that has a weight.
+// Whether a spin's particles are its holes. If it has none, it has just one word, and they aren't.
+pub fn is_nearly_full(orbitals: Orbitals, electrons: Count) -> Bool {
+  0 < 2 * (orbitals.size - electrons) < electrons
+}
+
+// Returns none if the spin has no move that has a weight. If it's nearly full, the moves in which
+// every electron stays are left to Diagonal.
 pub fn Weights.new(
   orbitals: Orbitals,
   electrons: Count,
@@ -25,7 +31,7 @@ pub fn Weights.new(
 ) -> Weights? {
   if electrons == 0 { return none }
   holes = orbitals.size - electrons
-  moves_holes = 0 < 2 * holes < electrons
+  moves_holes = is_nearly_full(orbitals, electrons)
   (particles, flip) = if moves_holes {
     (holes, bits.below(orbitals.size))
   } else {
@@ -35,24 +41,21 @@ pub fn Weights.new(
   var tables = [List<Table>(), List<Table>()]
   for lifted in 1..=min(electrons, 2) {
     tables[lifted - 1] = tables_of(orbitals, lifted, (from, to) => {
-      if moves_holes { weigh(to, from, spin, weight) } else { weigh(from, to, spin, weight) }
+      if not moves_holes { return weigh(from, to, spin, weight) }
+      if from == to { 0.0 } else { weigh(to, from, spin, weight) }
     })
   }
 
-  var singles = replace(edit tables[0], []), doubles = replace(edit tables[1], []), divisor = 1.0
-  if moves_holes {
-    restate_for_holes(orbitals, holes, edit singles, doubles)
-    divisor = F64(holes)
-  }
-
+  var singles = replace(edit tables[0], []), doubles = replace(edit tables[1], [])
+  if moves_holes { restate_for_holes(orbitals, edit singles, doubles) }
   if particles < 2 or are_zero(doubles) {
     if are_zero(singles) { return none }
-    return Weights { particles, lifted: 1, flip, tables: singles, divisor }
+    return Weights { particles, lifted: 1, flip, tables: singles, divisor: 1.0 }
   }
 
   // A single is a double in which any one of the other particles stays, so this counts it once for
   // each of those. Dividing the sums afterward, and not the weights now, keeps whole numbers exact.
-  divisor *= F64(particles - 1)
+  divisor = F64(particles - 1)
   scale(edit doubles, divisor)
   each_single(singles, (from, to, label, at) => {
     each_other(orbitals, from | to, stay => {
@@ -106,9 +109,8 @@ fn weigh(from: Word, to: Word, spin: Spin, weight: fn(Move) -> F64) -> F64 {
 }
 
 // An electron stays wherever a hole doesn't. So each single takes on the weights of all its stays,
-// and the doubles take back those that are holes. It leaves the singles `holes` times too large.
-fn restate_for_holes(orbitals: Orbitals, holes: Count, edit singles: [Table], doubles: [Table]) {
-  when_full = trace_of(singles) + trace_of(doubles)
+// and the doubles take back those that are holes.
+fn restate_for_holes(orbitals: Orbitals, edit singles: [Table], doubles: [Table]) {
   before = copy singles
   each_single(before, (from, to, label, at) => {
     var total = before[label].items[at]
@@ -117,7 +119,7 @@ fn restate_for_holes(orbitals: Orbitals, holes: Count, edit singles: [Table], do
       total += found.sign * doubles[found.label].items[found.at]
     })
 
-    singles[label].items[at] = (if from == to { when_full } else { 0.0 }) - F64(holes) * total
+    singles[label].items[at] = 0.0 - total
   })
 }
 
@@ -152,15 +154,6 @@ fn with_stay(orbitals: Orbitals, doubles: [Table], from: Word, to: Word, stay: O
 
 fn Table.slot_of(self, orbitals: Word) -> Size {
   @places.partition_point(place => place.orbitals < orbitals)
-}
-
-fn trace_of(tables: [Table]) -> F64 {
-  var total = 0.0
-  for table in tables {
-    for slot in 0..table.places.size { total += table.items[slot * table.places.size + slot] }
-  }
-
-  total
 }
 
 fn are_zero(tables: [Table]) -> Bool { tables.all(table => table.items.all(item => item == 0.0)) }
