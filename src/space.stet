@@ -51,17 +51,29 @@ pub fn Space.new(orbitals: Orbitals, up: Size, down: Size, label: Label = 0) -> 
 
   spec has_room = up <= orbitals.size and down <= orbitals.size
   claim (fails :too_many_electrons) == not has_room
+  claim if has_room {
+    count = arrangements_below(orbitals, up, down, label, 256)
+    if count <= Int.max_value() {
+      succeeds and result.size == count
+    } else {
+      fails :too_many_arrangements
+    }
+  }
 
   if up > orbitals.size or down > orbitals.size { fail :too_many_electrons }
   ranking = Ranking.new(orbitals)
   var blocks = List<Block>(), size = 0
   for up_label in 0..orbitals.label_limit() {
+    invariant size == arrangements_below(orbitals, up, down, label, up_label)
+
+    proof more_labels_have_no_fewer(orbitals, up, down, label, up_label + 1, 256)
     rows = ranking.count(up, Label(up_label))
     columns = ranking.count(down, Label(up_label) ^ label)
     blocks.push(Block { start: size, rows, columns })
     size = Int.of(i128(size) + i128(rows) * i128(columns)) else fail :too_many_arrangements
   }
 
+  proof more_labels_have_no_fewer(orbitals, up, down, label, blocks.size, 256)
   numbering = Numbering.new(ranking, up, down, blocks, size)
   Space { size, up, down, label, ranking, blocks, numbering }
 }

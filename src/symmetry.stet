@@ -44,6 +44,11 @@ pub fn Orbitals.labeled(labels: [Label]) -> Orbitals fails TooManyOrbitals {
 
 // Makes orbitals whose labels are all 0, so that no move is filtered out.
 pub fn Orbitals.unlabeled(count: Size) -> Orbitals fails TooManyOrbitals {
+  claim fails == (count > max_orbitals)
+  claim if succeeds {
+    result.size == count and every at in 0..count { result.labels[at] == 0 }
+  }
+
   if count > max_orbitals { fail TooManyOrbitals { count } }
   Orbitals.labeled(List.filled(count, Label(0)))
 }

@@ -25,6 +25,37 @@ spec fn are_end_to_end(blocks: [Block], size: Int) -> Bool {
     }
 }
 
+// How many arrangements have these electron counts and this label, and an up label below `end`.
+spec fn arrangements_below(orbitals: Orbitals, up: Int, down: Int, label: Label, end: Int) -> Int {
+  if not 1 <= end <= 256 { return 0 }
+  rows = ways(orbitals, orbitals.size, up, Label(end - 1))
+  columns = ways(orbitals, orbitals.size, down, Label(end - 1) ^ label)
+  arrangements_below(orbitals, up, down, label, end - 1) + rows * columns
+}
+
+proof fn more_labels_have_no_fewer(
+  orbitals: Orbitals,
+  up: Int,
+  down: Int,
+  label: Label,
+  start: Int,
+  end: Int,
+) {
+  require 0 <= start <= end <= 256
+
+  spec added = arrangements_below(orbitals, up, down, label, end)
+    - arrangements_below(orbitals, up, down, label, start)
+  claim added >= 0
+  claim if orbitals.is_label_limit(start) { added == 0 }
+
+  if end > start {
+    more_labels_have_no_fewer(orbitals, up, down, label, start, end - 1)
+    if orbitals.is_label_limit(start) {
+      ranking.labels_stay_below_the_limit(orbitals, start, orbitals.size, up, Label(end - 1))
+    }
+  }
+}
+
 spec fn Space.is_in_column(self, down: Word, up_label: Label, column: Int) -> Bool {
   has_rank(@ranking.orbitals, down, @down, up_label ^ @label, column)
 }
