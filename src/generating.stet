@@ -34,6 +34,10 @@ pub inline fn Orbitals.each_move<E>(self, start: Arrangement, visit: fn(Move, Ou
     fails E {
   require @can_hold(start)
 
+  // Which moves are visited is claimed of the walk, so this has to make that walk, once.
+  claim if succeeds { Orbitals.each_tallied_move(self, start) returned _ }
+  claim Orbitals.each_tallied_move.calls.size <= 1 except [visit]
+
   var tally = Tally.of(:single(Hop { spin: :up, from: 0, to: 0 }))
   @each_tallied_move(start, edit tally, visit)
 }
@@ -108,9 +112,11 @@ inline fn Orbitals.each_double<E>(
   spec due = first_hop_of(move)
   for from in bits.ascending(word) {
     invariant tally.is_raised(old tally, is_due and due.from < _rest.upcoming())
+    decreases max_orbitals - _rest.upcoming()
 
     for to in bits.ascending(holes) {
       invariant tally.is_raised(old tally, is_due and (due.from, due.to) < (from, _rest.upcoming()))
+      decreases max_orbitals - _rest.upcoming()
 
       // The first hop may do anything to the label, as long as the second undoes it.
       first = Hop { spin: first_spin, from, to }
@@ -153,6 +159,7 @@ inline fn Orbitals.each_same_spin_double<E>(
         old tally,
         is_due and place < done + min(_rest.upcoming(), block_size),
       )
+      decreases max_orbitals - _rest.upcoming()
 
       second = lists.hop(done + at, first.spin)
       proof a_place_has_a_double(doubles, lists, run, done + at, move)
@@ -230,11 +237,13 @@ fn HopLists.list(edit self, orbitals: Orbitals, change: Label) {
   (word, start) = (@word, @count)
   for from in bits.ascending(word) {
     invariant @is_listing(orbitals, change, start, order_of(_rest.upcoming(), 0))
+    decreases max_orbitals - _rest.upcoming()
 
     ends = ~word & orbitals.destinations(from, change)
     proof the_mask_has_a_run(orbitals, word, change, from)
     for to in bits.ascending(ends) {
       invariant @is_listing(orbitals, change, start, order_of(from, _rest.upcoming()))
+      decreases max_orbitals - _rest.upcoming()
 
       spec before = self
       @push(from, to)

@@ -5,6 +5,7 @@ part of laws
 pub fn each_move_agrees_with_after(orbitals: Orbitals, start: Arrangement) -> Bool {
   require orbitals.can_hold(start)
   claim result
+  claim terminates
 
   var is_right = true
   orbitals.each_move(start, (move, end) => {
