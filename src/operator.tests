@@ -399,3 +399,21 @@ test "an enormous penalty on an orbital leaves the energy alone where it's empty
 
   expect applied(operator, [1.0, 1.0, 0.0, 0.0]) == [0.75, 1e20, 0.0, 0.0]
 }
+
+// A matrix has hundreds of items for each arrangement, so even a small part of one would show.
+test "making an operator for a large space allocates less than half of a vector" {
+  (orbital_count, ups, downs, label_count) = each(
+    (14, 7, 7, 1),
+    (16, 8, 8, 8),
+    (20, 15, 15, 2),
+    (23, 4, 4, 4),
+    (24, 12, 0, 1),
+    (24, 0, 12, 1),
+    (22, 11, 2, 4),
+    (22, 2, 11, 4),
+    (30, 21, 30, 1),
+  )
+  labels = List.filled_by(orbital_count, orbital => Label(orbital % label_count))
+  space = Space.new(Orbitals.labeled(labels), ups, downs)
+  expect sim.bytes_allocated(() => { _ = Operator.with_stays(space, _ => 1.0) }) < 4 * space.size
+}
