@@ -4,6 +4,9 @@
 - **What may a weight depend on?** Taken to be the move alone, which is what lets whole rows of a vector be worked on at once. A Hamiltonian also depends on the electrons that don't move, so a caller can ask to weigh those too, as hops that stay where they are.
 - **How wide is a symmetry label?** Taken to be 8 bits. The largest point group that XOR describes, D2h, needs 3.
 - **Does an electron pass those of the other spin?** Taken to be no: all the up slots come before all the down slots, as in most chemistry programs. One that interleaves the spins gives some arrangements the opposite sign.
+- **Must every item be as precise as with a stored matrix?** Taken to be no, in the one case under Other rules. With 5 electrons in 7 orbitals, a weight of 1e12 for a hop beside a stay turns that hop's own weight of 0.3 into 0.30005. To avoid that, each word's singles would have to be weighed and applied apart from the tiles, which is more work for every nearly full spin.
+- **Should a weight that isn't finite be refused?** Taken to be no, since making an operator would then be a call that can fail. An infinite weight, or one near 1e308, can give NaN in items that its move doesn't lead to.
+- **Does speed still come before memory when scratch space is as large as a vector?** Taken to be yes. With 7 and 2 electrons in 24 orbitals, moving the rows in place would save 1.1 GB of 2.6 GB, and take 1.6 times as long. `listing_limit` makes that choice.
 
 ## Rules that must always hold
 1. A move never changes how many electrons there are of either spin.

@@ -74,7 +74,11 @@ These are from four cores of an AMD EPYC with AVX-512, with a weight for every m
 
 `apply` shares the work of each move among all the words of the other spin. In the last row there's only one of those, so it gains nothing from that. It runs on several cores, but if one spin has only a few hundred words, much of the work may be in as few as four jobs.
 
-An operator keeps the weights and lists of each spin's moves, and `apply` takes some scratch space for each core. For the first two rows, all that is under 30 MB. `apply` needs no vector beside its input and output, unless the down spin has over four times as many words as the up spin. Then it takes one more, so let the spin that has more words be up.
+An operator keeps the weights and lists of each spin's moves, and `apply` takes some scratch space for each core. For the first two rows, all that is under 30 MB. Three things can take much more:
+
+- The weights take up to 200 MB for 64 unlabeled orbitals, however few electrons there are.
+- If the down spin has over four times as many words as the up spin, `apply` takes one more vector. So let the spin that has more words be up.
+- If the spin that has fewer words has from about 100 to 1,000 of each label, the scratch space can be a large part of a vector, and at worst two whole ones. With 7 and 2 electrons in 24 unlabeled orbitals, a vector is 0.76 GB, and an operator and its scratch space take 1.1 GB.
 
 On one core, generating a move takes 1 to 5 ns, and `arrangement_at` 50 to 100 ns. `index_of` takes a few ns if the space has tables for it, and otherwise a step for each electron. A large space has them, in at most about 3 MB, if it has at most 28 orbitals, or one fewer for each bit of its labels.
 
@@ -90,10 +94,11 @@ The rules that compare several calls are in [src/laws.stet](src/laws.stet) and [
 - A single can be made exactly when its electron is there and either stays or has a free slot to go to. It moves that electron and no other. Its sign is minus exactly when it passes an odd number of electrons of its spin.
 - A double can be made exactly when both of its singles can and they share no slot. It does what those two do in turn, in either order.
 - Every move that `each_move` visits comes with the arrangement and the sign that `after` gives, so the rules above hold for it too.
-- If `each_move` finishes, it has visited each move within the orbitals that keeps the label, once, and no other. Stays are left out, and a double comes in one form. Each arrangement that such a move can reach is reached by exactly one of those visited. This proof counts the moves that reach `Tally.offer`, the small helper that calls your closure.
+- `each_move` ends if your closure does. Unless it fails or panics, it has then visited each move within the orbitals that keeps the label, once, and no other. Stays are left out, and a double comes in one form. Each arrangement that such a move can reach is reached by exactly one of those visited. This proof counts the moves that reach `Tally.offer`, the small helper that calls your closure.
 - Indexing and unindexing are exact inverses, and never panic. Just the arrangements that fit in a space's orbitals and have its counts and label get an index, and the indexes fill `0..size`. They go by the up word's label, then the up word, then the down word. That holds with or without the tables.
 - `each` visits every index once, in order, with the arrangement that has that index. It ends, and never panics.
-- `Space.new` says that there are too many electrons exactly when a spin has more of them than there are orbitals.
+- `Space.new` says that there are too many electrons exactly when a spin has more of them than there are orbitals. Otherwise it fails exactly when an Int can't count the arrangements.
+- `Orbitals.labeled` and `Orbitals.unlabeled` fail exactly when there are over 64 orbitals, and otherwise give them your labels, or all 0.
 - `each`, `each_move`, `after`, `index_of`, `arrangement_at` and the inner loops of `apply` never allocate, apart from what your own closure does. Those are the loops that copy or multiply amplitudes, including the kernel for every size of tile. Each of its jobs does allocate its scratch space and its lists of rows.
 - `apply` fails exactly when a vector has the wrong size, and then leaves the output alone. Nothing is proved about its numbers.
 
@@ -105,15 +110,17 @@ The proofs take for granted the claims of Stet's own libraries, that parallel wo
 
 The plain version that the tests compare with keeps its electrons in a list.
 
-- `each_move` ends, its lists of hops never overflow, and your closure gets just the moves that the proof counts. Each move is checked with 32 electrons of each spin in 64 orbitals, where those lists are fullest.
+- The lists of hops in `each_move` never overflow, and your closure gets just the moves that the proof counts. Each move is checked with 32 electrons of each spin in 64 orbitals, where those lists are fullest.
 - `each` and `each_move` stop at your closure's first failure.
-- `Space.new` says that there are too many arrangements only if an Int can't count them.
+- Making a space or an operator doesn't panic.
 - `apply` doesn't panic, and gives the plain version's numbers. Every combination of its methods is forced on small spaces, and the kernel for each size of tile is given a tile of that size, so moving a threshold leaves none of them untested. The demo's energies match a separate calculation.
-- With whole numbers, those tests ask for exact answers. With fractional ones, an item may be off by 16 × `F64.epsilon()` × the sum of its terms' sizes. That's what the tests allow, and isn't a bound for all weights: [NOTES.md](NOTES.md) has two exceptions.
+- With whole numbers, those tests ask for exact answers. With fractional ones, an item may be off by 16 × `F64.epsilon()` × the sum of its terms' sizes. That's what the tests allow, and isn't a bound for all weights: [NOTES.md](NOTES.md) has the exceptions.
 - On large spaces, [test/large.sh](test/large.sh) checks every item of an optimized build's output against `each_move`, and fails if its spaces no longer reach each method. It also checks that `apply` gives the same bits on 1, 2, 3 and 7 cores. It tries only the vector instructions that the machine would use, so on one with AVX-512, `test/large.sh --no-avx512` tries the narrower ones.
 - Each method asks for a weight at most once, in one form, and never for a move that changes the label.
+- No matrix is stored. Making an operator for a large space allocates less than half of a vector, and what `apply` allocates grows no faster than the space.
+- Making and applying an operator takes at most ten times as long as following each move by itself would, plus a fixed allowance. [test/time.sh](test/time.sh) checks that on about 400 spaces, with up to 64 orbitals and 256 labels.
 
-The times and the memory under Speed were measured by hand. No test would notice if an operator began to store more.
+The times and the memory under Speed were measured by hand.
 
 ## What's checked as it runs
 
