@@ -7,6 +7,7 @@ import ./src/moves
 import ./src/operator
 import ./src/space
 import ./src/symmetry
+import ./src/total_spin
 
 // An arrangement, and the moves that it can make.
 pub type Count = bits.Count
@@ -30,3 +31,12 @@ pub type SpaceError = space.SpaceError
 // An operator applies weighted moves to a vector that has an item for each index of a space.
 pub type Operator = operator.Operator
 pub type WrongSize = operator.WrongSize
+
+pub type SpinError = total_spin.SpinError
+pub type SizeMismatch = total_spin.SizeMismatch
+
+// The expectation of S², divided by the vector's squared length. It's 0 for a singlet, and 2 for a
+// triplet.
+pub fn spin_squared(space: Space, vector: [F64]) -> F64 fails SpinError {
+  total_spin.spin_squared(space, vector)
+}

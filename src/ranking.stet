@@ -5,6 +5,9 @@ import ./symmetry { Label, Orbitals }
 
 part proofs/ranking
 
+// `each_batch` lists this many words at a time.
+pub const batch_size = 4096
+
 // `counts[label][electrons][end]` is how many such words fit in the orbitals below `end`. With just
 // one label, that's Pascal's triangle.
 pub type Ranking { pub readonly orbitals: Orbitals, counts: List<Triangle> }
@@ -127,6 +130,20 @@ pub inline fn Ranking.each<E>(self, electrons: Count, label: Label, visit: fn(Wo
     visit(word)
     word = @next(word) else break
   }
+}
+
+// Like `each`, but visits many words at once, along with the rank of the first.
+pub inline fn Ranking.each_batch(self, electrons: Count, label: Label, visit: fn(Size, [Word])) {
+  var words = [Word(0); batch_size], first = 0, count = 0
+  total = @count(electrons, label)
+  @each(electrons, label, word => {
+    words[count] = word
+    count += 1
+    if count == batch_size or first + count == total {
+      visit(first, words[..count])
+      (first, count) = (first + count, 0)
+    }
+  })
 }
 
 // Returns the word of the next rank, or none after the last. It skips words that are the same in

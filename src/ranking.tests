@@ -34,3 +34,22 @@ test "half of 64 orbitals has the most words, and they can all be numbered" {
   expect ranking.next(last) is none
   expect ranking.word_at(64, 0, 0) == u64.max_value()
 }
+
+test "batches have each word once, in order, with the rank of their first" {
+  // The second has exactly one full batch, and the last has no words.
+  (labels, electrons, label) = match each(0..3) {
+    0 => (List.filled(16, Label(0)), 8, 0)
+    1 => (List.filled_by(64, orbital => Label(1 << (orbital / 16))), 3, 7)
+    else => (List.filled(3, Label(0)), 1, 1)
+  }
+
+  ranking = Ranking.new(Orbitals.labeled(labels))
+  var expected = List<Word>(), found = List<Word>()
+  ranking.each(electrons, Label(label), word => expected.push(word))
+  ranking.each_batch(electrons, Label(label), (first, words) => {
+    expect first == found.size and not words.is_empty()
+    found.extend(words)
+  })
+
+  expect found == expected
+}

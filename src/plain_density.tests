@@ -1,0 +1,41 @@
+// The plain version of the densities, and spaces to try it on.
+import ./moves { Arrangement, Move }
+import ./plain
+import ./space { Space }
+import ./symmetry { Label, Orbitals }
+
+pub fn amplitudes_of(space: Space, vector: [F64]) -> Map<Arrangement, F64> {
+  var amplitudes = Map<Arrangement, F64>()
+  space.each((index, arrangement) => {
+    if vector[index] != 0.0 { amplitudes[arrangement] = vector[index] }
+  })
+
+  amplitudes
+}
+
+// Follows one move from each of the ket's arrangements.
+pub fn plain_density(bra: Map<Arrangement, F64>, ket: Map<Arrangement, F64>, move: Move) -> F64 {
+  var total = 0.0
+  for start, amplitude in ket {
+    end = plain.after(start, move) else continue
+    reached = bra.get(end.arrangement) else continue
+    total += amplitude * reached * if end.sign is :plus { 1.0 } else { -1.0 }
+  }
+
+  total
+}
+
+// The space that has this arrangement.
+pub fn space_of(labels: [Label], up: u64, down: u64) -> Space {
+  label = plain.label_of(labels, Arrangement { up, down })
+  Space.new(Orbitals.labeled(labels), up.count_ones(), down.count_ones(), label)
+}
+
+// The same state in unlabeled orbitals, with 0 for the other arrangements.
+pub fn without_labels(space: Space, vector: [F64]) -> (Space, List<F64>) {
+  whole = Space.new(Orbitals.unlabeled(space.ranking.orbitals.size), space.up, space.down)
+  amplitudes = amplitudes_of(space, vector)
+  var padded = List<F64>()
+  whole.each((_, arrangement) => padded.push(amplitudes.get(arrangement) else 0.0))
+  (whole, padded)
+}
