@@ -3,6 +3,7 @@
 pub module
 
 import ./src/bits
+import ./src/density
 import ./src/moves
 import ./src/operator
 import ./src/space
@@ -32,8 +33,13 @@ pub type SpaceError = space.SpaceError
 pub type Operator = operator.Operator
 pub type WrongSize = operator.WrongSize
 
-pub type SpinError = total_spin.SpinError
+// Densities say how much each move takes one vector, the ket, to another, the bra.
+pub type SingleDensities = density.SingleDensities
+pub type DensityError = density.DensityError
+pub type CountMismatch = density.CountMismatch
 pub type SizeMismatch = total_spin.SizeMismatch
+
+pub type SpinError = total_spin.SpinError
 
 // The expectation of S², divided by the vector's squared length. It's 0 for a singlet, and 2 for a
 // triplet.

@@ -1,5 +1,5 @@
 // The plain version of the densities, and spaces to try it on.
-import ./moves { Arrangement, Move }
+import ./moves { Arrangement, Hop, Move }
 import ./plain
 import ./space { Space }
 import ./symmetry { Label, Orbitals }
@@ -38,4 +38,34 @@ pub fn without_labels(space: Space, vector: [F64]) -> (Space, List<F64>) {
   var padded = List<F64>()
   whole.each((_, arrangement) => padded.push(amplitudes.get(arrangement) else 0.0))
   (whole, padded)
+}
+
+// Each hop and stay among the first `count` orbitals.
+pub fn all_hops(count: Size) -> List<Hop> {
+  var hops = List<Hop>()
+  for from in 0..count {
+    for to in 0..count { hops.extend([plain.up(from, to), plain.down(from, to)]) }
+  }
+
+  hops
+}
+
+// The density of each move that leads somewhere in the bra, in the form that an operator weighs it.
+pub fn plain_densities(
+  bra_space: Space,
+  bra: [F64],
+  ket_space: Space,
+  ket: [F64],
+) -> Map<Move, F64> {
+  ends = amplitudes_of(bra_space, bra)
+  var densities = Map<Move, F64>()
+  for start, amplitude in amplitudes_of(ket_space, ket) {
+    for (move, end) in plain.moves_from(ket_space.ranking.orbitals.size, start, has_stays: true) {
+      reached = ends.get(end.arrangement) else continue
+      densities.get_or_insert(move, 0.0) += amplitude * reached
+        * if end.sign is :plus { 1.0 } else { -1.0 }
+    }
+  }
+
+  densities
 }

@@ -1,0 +1,100 @@
+// The density of each move between a bra and a ket.
+//
+// That's a sum over the ket's arrangements from which the move leads into the bra's space: the
+// ket's amplitude at the start, times the sign, times the bra's amplitude at the end.
+import ./bits { Count, Orbital }
+import ./moves { Hop, Spin }
+import ./same_spin_density { Singles, no_singles }
+import ./space { Space }
+import ./strips { View }
+import ./total_spin { SizeMismatch }
+
+// The densities of the singles and stays alone.
+pub type SingleDensities { up: Singles, down: Singles }
+
+pub data CountMismatch { bra: Count, ket: Count }
+
+// `orbital_labels` has the first orbital whose labels differ.
+pub type DensityError =
+  | orbital_counts(CountMismatch)
+  | orbital_labels(Orbital)
+  | electron_counts(Spin, CountMismatch)
+  | bra_size(SizeMismatch)
+  | ket_size(SizeMismatch)
+
+pub DensityError is Shown {
+  fn text(self) -> Text {
+    match self {
+      :orbital_counts(count) => "the bra has {count.bra} orbitals, but the ket has {count.ket}"
+      :orbital_labels(orbital) => "the bra and the ket give orbital {orbital} different labels"
+      :electron_counts(spin, count) =>
+        "the bra has {count.bra} {spin.name} electrons, but the ket has {count.ket}"
+      :bra_size(size) =>
+        "the bra's space has {size.expected} arrangements, but the bra has {size.given}"
+      :ket_size(size) =>
+        "the ket's space has {size.expected} arrangements, but the ket has {size.given}"
+    }
+  }
+}
+
+// The two spaces must be the same, apart from their own labels.
+pub fn SingleDensities.new(
+  bra_space: Space,
+  bra: [F64],
+  ket_space: Space,
+  ket: [F64],
+) -> SingleDensities fails DensityError {
+  check(bra_space, bra, ket_space, ket)
+  if bra.is_empty() or ket.is_empty() {
+    return SingleDensities { up: no_singles(), down: no_singles() }
+  }
+
+  SingleDensities {
+    up: same_spin_density.singles(View.new(bra_space, bra, :up), View.new(ket_space, ket, :up)),
+    down: same_spin_density.singles(
+      View.new(bra_space, bra, :down),
+      View.new(ket_space, ket, :down),
+    ),
+  }
+}
+
+fn check(bra_space: Space, bra: [F64], ket_space: Space, ket: [F64]) fails DensityError {
+  (left, right) = (bra_space.ranking.orbitals, ket_space.ranking.orbitals)
+  if left.size != right.size {
+    fail :orbital_counts(CountMismatch { bra: left.size, ket: right.size })
+  }
+
+  for orbital in 0..left.size {
+    if left.label(orbital) != right.label(orbital) { fail :orbital_labels(orbital) }
+  }
+
+  if bra_space.up != ket_space.up {
+    fail :electron_counts(:up, CountMismatch { bra: bra_space.up, ket: ket_space.up })
+  }
+
+  if bra_space.down != ket_space.down {
+    fail :electron_counts(:down, CountMismatch { bra: bra_space.down, ket: ket_space.down })
+  }
+
+  if bra.size != bra_space.size {
+    fail :bra_size(SizeMismatch { expected: bra_space.size, given: bra.size })
+  }
+
+  if ket.size != ket_space.size {
+    fail :ket_size(SizeMismatch { expected: ket_space.size, given: ket.size })
+  }
+}
+
+// The density of a hop or a stay.
+pub fn SingleDensities.of(self, hop: Hop) -> F64 {
+  claim never allocates
+
+  if hop.spin is :up { @up[hop.from][hop.to] } else { @down[hop.from][hop.to] }
+}
+
+// The sum over both spins of ⟨bra| a†(p) a(q) |ket⟩, in which an electron goes from q to p.
+pub fn SingleDensities.one(self, p: Orbital, q: Orbital) -> F64 {
+  claim never allocates
+
+  @up[q][p] + @down[q][p]
+}
