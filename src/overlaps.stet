@@ -2,6 +2,7 @@
 // and work out what each move adds to its density over a strip of partners.
 import cpu/simd512
 import ./bits { Orbital, Word }
+import ./double_table { Couple }
 import ./panels { lanes }
 import ./space { Space }
 import ./strips { Panel, Width, max_width }
@@ -44,6 +45,42 @@ inline fn Batch.follow_singles<width>(self, origins: Word, visit: fn(Orbital, Or
       core = word ^ bits.only(from)
       for to in bits.ascending(orbitals.destinations(from, @change) & ~core) {
         visit(from, to, @term(start, core | bits.only(to), core & bits.between(from, to)))
+      }
+    }
+  }
+}
+
+// Visits each way of taking the electrons out of `low` and a higher orbital, and putting two back.
+// They may go where either was. The lower one goes to the lower orbital, which fixes the sign.
+pub inline fn Batch.each_double(self, low: Orbital, visit: fn(Couple, Couple, F64)) {
+  match @width {
+    1 => @follow_doubles<1>(low, visit)
+    8 => @follow_doubles<lanes>(low, visit)
+    else => @follow_doubles<max_width>(low, visit)
+  }
+}
+
+inline fn Batch.follow_doubles<width>(self, low: Orbital, visit: fn(Couple, Couple, F64)) {
+  orbitals = @space.ranking.orbitals
+  for at, word in @words {
+    if not bits.has(word, low) { continue }
+    start = @start<width>(at)
+    for high in bits.ascending(word & bits.above(low)) {
+      core = word ^ bits.only(low) ^ bits.only(high)
+      change = @change ^ orbitals.label(low) ^ orbitals.label(high)
+      holes = bits.below(orbitals.size) & ~core
+      for first in bits.ascending(holes) {
+        for second in bits.ascending(
+          holes & bits.above(first) & orbitals.destinations(first, change)
+        ) {
+          end = core | bits.only(first) | bits.only(second)
+          passed = core & (bits.between(low, high) ^ bits.between(first, second))
+          visit(
+            Couple { first: low, second: high },
+            Couple { first, second },
+            @term(start, end, passed),
+          )
+        }
       }
     }
   }

@@ -3,6 +3,7 @@
 // There's a job for each orbital, which adds up the moves whose lowest `from` that is. No other job
 // writes its sums, so they don't depend on the number of cores.
 import ./bits { Orbital, max_orbitals }
+import ./double_table { DoubleTable, Layout }
 import ./overlaps { Batch }
 import ./strips { Strip, View, max_width }
 import ./symmetry { Label }
@@ -27,6 +28,26 @@ simd fn add_singles(batch: Batch, from: Orbital, edit line: [F64; max_orbitals])
   claim never allocates
 
   batch.each_single(bits.only(from), (_, to, term) => { line[to] += term })
+}
+
+// The table's lines are where two electrons start, and its slots are where they end.
+pub fn doubles(bra: View, ket: View) -> DoubleTable {
+  if ket.space.up < 2 { return DoubleTable.empty() }
+  var table =
+    DoubleTable.new(ket.space.ranking.orbitals, :rising_pairs, bra.space.label ^ ket.space.label)
+  each_batch(bra, ket, batch => {
+    table.sheets.parallel_each(
+      (low, edit sheet) => add_doubles(batch, table.layout, low, edit sheet)
+    )
+  })
+
+  table
+}
+
+simd fn add_doubles(batch: Batch, layout: Layout, low: Orbital, edit sheet: [F64]) {
+  claim never allocates
+
+  batch.each_double(low, (from, to, term) => { sheet[layout.place_of(from, to)] += term })
 }
 
 // Visits batches that between them have each of the ket's arrangements once, unless the bra has
