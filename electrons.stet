@@ -34,6 +34,7 @@ pub type Operator = operator.Operator
 pub type WrongSize = operator.WrongSize
 
 // Densities say how much each move takes one vector, the ket, to another, the bra.
+pub type Densities = density.Densities
 pub type SingleDensities = density.SingleDensities
 pub type DensityError = density.DensityError
 pub type CountMismatch = density.CountMismatch

@@ -3,7 +3,9 @@
 // That's a sum over the ket's arrangements from which the move leads into the bra's space: the
 // ket's amplitude at the start, times the sign, times the bra's amplitude at the end.
 import ./bits { Count, Orbital }
-import ./moves { Hop, Spin }
+import ./double_table { Couple, DoubleTable }
+import ./mixed_density
+import ./moves { Hop, Move, Spin }
 import ./same_spin_density { Singles, no_singles }
 import ./space { Space }
 import ./strips { View }
@@ -11,6 +13,16 @@ import ./total_spin { SizeMismatch }
 
 // The densities of the singles and stays alone.
 pub type SingleDensities { up: Singles, down: Singles }
+
+// The densities of all the singles and doubles, stays included. The lines of `mixed` are the hops
+// of `line_spin`.
+pub type Densities {
+  pub readonly singles: SingleDensities,
+  up: DoubleTable,
+  down: DoubleTable,
+  mixed: DoubleTable,
+  line_spin: Spin,
+}
 
 pub data CountMismatch { bra: Count, ket: Count }
 
@@ -58,6 +70,30 @@ pub fn SingleDensities.new(
   }
 }
 
+// The two spaces must be the same, apart from their own labels.
+pub fn Densities.new(bra_space: Space, bra: [F64], ket_space: Space, ket: [F64]) -> Densities
+    fails DensityError {
+  singles = SingleDensities.new(bra_space, bra, ket_space, ket)
+  if bra.is_empty() or ket.is_empty() {
+    empty = DoubleTable.empty()
+    return Densities { singles, up: empty, down: empty, mixed: empty, line_spin: :up }
+  }
+
+  (up_bra, up_ket) = (View.new(bra_space, bra, :up), View.new(ket_space, ket, :up))
+  (down_bra, down_ket) = (View.new(bra_space, bra, :down), View.new(ket_space, ket, :down))
+  line_spin: Spin = if up_ket.space.row_count() < down_ket.space.row_count() { :down } else { :up }
+  Densities {
+    singles,
+    up: same_spin_density.doubles(up_bra, up_ket),
+    down: same_spin_density.doubles(down_bra, down_ket),
+    mixed: match line_spin {
+      :up => mixed_density.doubles(down_bra, down_ket)
+      :down => mixed_density.doubles(up_bra, up_ket)
+    },
+    line_spin,
+  }
+}
+
 fn check(bra_space: Space, bra: [F64], ket_space: Space, ket: [F64]) fails DensityError {
   (left, right) = (bra_space.ranking.orbitals, ket_space.ranking.orbitals)
   if left.size != right.size {
@@ -98,3 +134,33 @@ pub fn SingleDensities.one(self, p: Orbital, q: Orbital) -> F64 {
 
   @up[q][p] + @down[q][p]
 }
+
+// The density of a move in any form. It's 0 if the move can never be made.
+pub fn Densities.of(self, move: Move) -> F64 {
+  claim never allocates
+
+  match move {
+    :single(hop) => @singles.of(hop)
+    :double(a, b) if a.spin == b.spin and (a.to == b.from or b.to == a.from) => 0.0
+    :double(a, b) => @element(a, b)
+  }
+}
+
+// This is ⟨bra| a†(a.to) a†(b.to) a(b.from) a(a.from) |ket⟩. Unlike a move, it lets an electron go
+// to the slot that the other is leaving.
+fn Densities.element(self, a: Hop, b: Hop) -> F64 {
+  if a.spin != b.spin {
+    (line, slot) = if a.spin == @line_spin { (a, b) } else { (b, a) }
+    return @mixed.get(
+      Couple { first: line.from, second: line.to },
+      Couple { first: slot.from, second: slot.to },
+    )
+  }
+
+  if a.from == b.from or a.to == b.to { return 0.0 }
+  (from, to) = (rising(a.from, b.from), rising(a.to, b.to))
+  uncrossed = if a.spin is :up { @up.get(from, to) } else { @down.get(from, to) }
+  if (a.from < b.from) == (a.to < b.to) { uncrossed } else { 0.0 - uncrossed }
+}
+
+fn rising(a: Orbital, b: Orbital) -> Couple { Couple { first: min(a, b), second: max(a, b) } }

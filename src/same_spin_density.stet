@@ -60,8 +60,8 @@ inline fn each_batch(bra: View, ket: View, visit: fn(Batch)) {
     ends = bra.space.blocks[label ^ change].rows
     if block.is_empty() or ends == 0 { continue }
 
-    // So a panel is at most half of its block.
-    width = strips.width_within(block.columns / 2)
+    // A strip is up to four times as wide as is asked for, so it copies at most half of a block.
+    width = min(strips.width_for(block.columns / 8), strips.widest(block.rows, ends))
     var partners = [Size(0); max_width]
     for done in 0..block.columns by width {
       var factors = [0.0; max_width]

@@ -11,6 +11,9 @@ import ./symmetry { Label }
 // wouldn't fit in the cache.
 pub const max_width = 4 * lanes
 
+// With many more of the bra's words than the ket's, most of what's copied might never be read.
+const max_ends_per_start = 16
+
 pub type Width = Int where it is 1 | 8 | 32
 
 // A vector as one spin sees it. That's the up spin of `space`, which is swapped if need be.
@@ -43,9 +46,14 @@ pub fn View.new(space: Space, amplitudes: [F64], spin: Spin) -> View {
 
 pub fn Strip.new() -> Strip { Strip { copied: [], start_in_view: none, stride: 0 } }
 
-// The widest strip that this many partners can fill.
-pub fn width_within(partners: Size) -> Width {
-  if partners >= max_width { max_width } else if partners >= lanes { lanes } else { 1 }
+// The narrowest strip that holds this many partners, or else the widest that there is.
+pub fn width_for(partners: Size) -> Width {
+  if partners > lanes { max_width } else if partners > 1 { lanes } else { 1 }
+}
+
+// The widest strip that's worth copying, for moves from `starts` words to some of `ends`.
+pub inline fn widest(starts: Size, ends: Size) -> Width {
+  if ends / max_ends_per_start > starts { 1 } else { max_width }
 }
 
 // Takes `count` of the words that have a label, from the rank `first` on.
