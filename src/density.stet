@@ -146,6 +146,27 @@ pub fn Densities.of(self, move: Move) -> F64 {
   }
 }
 
+pub fn Densities.one(self, p: Orbital, q: Orbital) -> F64 {
+  claim never allocates
+
+  @singles.one(p, q)
+}
+
+// The sum over the spins σ and τ of ⟨bra| a†(pσ) a†(rτ) a(sτ) a(qσ) |ket⟩, whichever of the
+// orbitals are equal. It goes with the integral (pq|rs).
+pub fn Densities.two(self, p: Orbital, q: Orbital, r: Orbital, s: Orbital) -> F64 {
+  claim never allocates
+
+  var total = 0.0
+  for first in Spin.all {
+    for second in Spin.all {
+      total += @element(Hop { spin: first, from: q, to: p }, Hop { spin: second, from: s, to: r })
+    }
+  }
+
+  total
+}
+
 // This is ⟨bra| a†(a.to) a†(b.to) a(b.from) a(a.from) |ket⟩. Unlike a move, it lets an electron go
 // to the slot that the other is leaving.
 fn Densities.element(self, a: Hop, b: Hop) -> F64 {

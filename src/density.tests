@@ -2,7 +2,7 @@ import math
 import ./operator { Operator }
 import ./plain { down, up }
 import ./plain_density {
-  all_hops, amplitudes_of, plain_densities, plain_density, space_of, without_labels,
+  all_hops, amplitudes_of, plain_element, plain_densities, plain_density, space_of, without_labels,
 }
 import ./plain_operator { scrambled_vector, scrambled_weight }
 import ./symmetry { Label, Orbitals }
@@ -38,7 +38,8 @@ test "a state's own densities aren't normalized" {
   expect [up(0, 0), up(1, 1), up(0, 1)].map(hop => found.of(:single(hop))) == [16.0, 9.0, 0.0]
   expect found.of(:double(up(0, 1), down(0, 1))) == -12.0
   expect found.of(:double(down(0, 1), up(0, 1))) == -12.0
-  expect found.singles.one(0, 0) == 32.0 and found.singles.one(1, 1) == 18.0
+  expect found.one(0, 0) == 32.0 and found.one(1, 1) == 18.0
+  expect found.two(0, 0, 0, 0) == 32.0 and found.two(1, 0, 1, 0) == -24.0
 }
 
 test "a move goes from the ket to the bra, and takes its sign" {
@@ -49,6 +50,7 @@ test "a move goes from the ket to the bra, and takes its sign" {
   expect found.of(:double(up(0, 2), up(1, 1))) == -5.0
   expect found.of(:double(up(0, 1), up(1, 2))) == 0.0
   expect found.of(:single(down(0, 0))) == 0.0 and found.of(:single(up(0, 9))) == 0.0
+  expect found.two(2, 0, 1, 1) == -5.0 and found.two(1, 0, 2, 1) == 5.0
 }
 
 test "between two labels, just the moves that turn one into the other have a density" {
@@ -64,7 +66,7 @@ test "between two labels, just the moves that turn one into the other have a den
   expect [up(0, 1), up(1, 0), down(0, 3), up(0, 2), up(0, 0)].map(hop => found.of(:single(hop)))
     == [60.0, 56.0, 4.0, 0.0, 0.0]
   expect found.of(:double(up(0, 2), down(1, 0))) == 35.0
-  expect found.singles.one(1, 0) == 75.0
+  expect found.one(1, 0) == 75.0
   expect pair.singles() == found.singles
 }
 
@@ -73,7 +75,8 @@ test "nearly full spins have densities for their stays" {
   expect found.of(:single(up(6, 6))) == 1_044_085.0 and found.of(:single(up(4, 5))) == 164_850.0
   expect found.of(:double(up(4, 5), up(6, 6))) == 164_514.0
   expect found.of(:double(up(0, 6), down(3, 3))) == 70_130.0
-  expect List.filled_by(7, p => found.singles.one(p, p)).sum() == 11_766_370.0
+  expect List.filled_by(7, p => found.one(p, p)).sum() == 11_766_370.0
+  expect List.filled_by(49, at => found.two(at / 7, at / 7, at % 7, at % 7)).sum() == 117_663_700.0
 }
 
 test "the highest of 64 orbitals has densities" {
@@ -278,4 +281,24 @@ test "a ket with far fewer words than the bra gives the plain version's densitie
   var pair = Pair.scrambled(Space.new(Orbitals.labeled(labels), ups, downs, ket_label), bra_label)
   pair.thin_out()
   pair.expect_plain_densities()
+}
+
+test "the sums over spin are what the textbook's operators give, whichever orbitals are equal" {
+  labels: [Label; 4] = each([0, 0, 0, 0], [0, 1, 0, 2])
+  space = Space.new(Orbitals.labeled(labels), each(0..=4), each(0, 2, 3))
+  pair = Pair.scrambled(space, labels[1])
+  (bra, ket) = (amplitudes_of(pair.bra_space, pair.bra), amplitudes_of(space, pair.ket))
+  found = pair.densities()
+  for at in 0..5.pow(4) {
+    (p, q, r, s) = (at % 5, at / 5 % 5, at / 25 % 5, at / 125)
+    var one = 0.0, two = 0.0
+    for first in [0, 64] {
+      one += plain_element(bra, ket, [first + q], [first + p])
+      for second in [0, 64] {
+        two += plain_element(bra, ket, [first + q, second + s], [second + r, first + p])
+      }
+    }
+
+    expect found.one(p, q) == one and found.two(p, q, r, s) == two
+  }
 }

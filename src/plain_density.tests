@@ -25,6 +25,33 @@ pub fn plain_density(bra: Map<Arrangement, F64>, ket: Map<Arrangement, F64>, mov
   total
 }
 
+// Takes an electron out of each slot of `emptied` in turn, and then puts one in each of `filled`.
+pub fn plain_element(
+  bra: Map<Arrangement, F64>,
+  ket: Map<Arrangement, F64>,
+  emptied: [Int],
+  filled: [Int],
+) -> F64 {
+  var total = 0.0
+  for start, amplitude in ket {
+    var slots = plain.slots_of(start), term = amplitude
+    for step, slot in emptied + filled {
+      (at, is_emptied) = (slots.count(other => other < slot), step < emptied.size)
+      if slots.has(slot) != is_emptied {
+        term = 0.0
+        break
+      }
+
+      if is_emptied { _ = slots.remove(at) } else { slots.insert(at, slot) }
+      if at % 2 == 1 { term = -term }
+    }
+
+    total += term * (bra.get(plain.arrangement_of(slots)) else 0.0)
+  }
+
+  total
+}
+
 // The space that has this arrangement.
 pub fn space_of(labels: [Label], up: u64, down: u64) -> Space {
   label = plain.label_of(labels, Arrangement { up, down })
