@@ -1,5 +1,5 @@
-// Finds the lowest energy of each symmetry for benzene's six pi electrons, in the Hubbard model.
-import electrons { Label, Move, Operator, Orbital, Orbitals, Space }
+// Finds the lowest state of each symmetry for benzene's six pi electrons, in the Hubbard model.
+import electrons { Label, Move, Operator, Orbital, Orbitals, Space, spin_squared }
 import math { tau }
 import random
 
@@ -21,14 +21,20 @@ const waves = [
   Wave { periods: 3 },
 ]
 
+data State { energy: F64, amplitudes: List<F64> }
+
 fn main() {
-  orbitals = Orbitals.labeled(waves.map(wave => Label(Int(wave.is_sine) + wave.periods % 2 * 2)))
   for label in 0..4 {
-    space = Space.new(orbitals, up: 3, down: 3, label: Label(label))
-    hamiltonian = Operator.with_stays(space, weight_of)
-    energy = lowest_energy(hamiltonian, space.size)
-    Console.print("label {label}: {space.size} arrangements, lowest energy {energy.to_fixed(6)}")
+    space = space_with(Label(label))
+    state = lowest_state(space)
+    (energy, spin) = (state.energy.to_fixed(6), spin_squared(space, state.amplitudes).to_fixed(6))
+    Console.print("label {label}: {space.size} arrangements, lowest energy {energy}, S² {spin}")
   }
+}
+
+fn space_with(label: Label) -> Space {
+  orbitals = Orbitals.labeled(waves.map(wave => Label(Int(wave.is_sine) + wave.periods % 2 * 2)))
+  Space.new(orbitals, up: 3, down: 3, label: label)
 }
 
 // These are the Slater-Condon rules. They're the same for any molecule: only the integrals differ.
@@ -64,17 +70,18 @@ fn Wave.at(self, atom: Int) -> F64 {
 
 // Steps downhill from a random state until it's an eigenvector. A real program would use Davidson's
 // method, which needs far fewer steps and calls `apply` in the same way.
-fn lowest_energy(hamiltonian: Operator, size: Size) -> F64 {
+fn lowest_state(space: Space) -> State {
+  hamiltonian = Operator.with_stays(space, weight_of)
   step = 0.05  // This has to be less than 2 over the spread of the energies.
-  var rng = random.new(1), applied = List.filled(size, 0.0)
-  var state = List.filled_by(size, _ => rng.normal())
+  var rng = random.new(1), applied = List.filled(space.size, 0.0)
+  var state = List.filled_by(space.size, _ => rng.normal())
   loop {
     length = math.dot(state, state).sqrt()
     for edit amplitude in state { amplitude /= length }
     hamiltonian.apply(state, edit applied)
     energy = math.dot(state, applied)
     variance = math.dot(applied, applied) - energy * energy
-    if variance < 1e-12 { return energy }
+    if variance < 1e-12 { return State { energy, amplitudes: state } }
     for at, edit amplitude in state { amplitude -= step * (applied[at] - energy * amplitude) }
   }
 }
