@@ -69,7 +69,7 @@ fn Task.add_hops_from(self, from: Orbital, edit sheet: [F64]) {
         if reached.is_empty() { continue }
         edit links = waiting[to]
         links.starts[links.count] = partner - 1
-        links.ends[links.count] = @partners.row_of(core | bits.only(to))
+        links.ends[links.count] = @partners.quick_row_of(core | bits.only(to))
         links.signs[links.count] = if bits.passes_odd(word, from, to) { -1.0 } else { 1.0 }
         links.count += 1
         if links.count == strips.widest(block.rows, reached.rows) {
@@ -121,7 +121,6 @@ fn Task.add_links(
     batch = Batch {
       space: @bra.space,
       words,
-      first_row,
       change,
       width,
       factors: links.signs,

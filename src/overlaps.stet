@@ -10,22 +10,18 @@ import ./symmetry { Label }
 
 const signs = [1.0, -1.0]
 
-// `words` are up words of `space`, and the first has the rank `first_row`. `ket` has just those
-// words, and `bra` has all that they can reach by XORing `change` into their label. Each lane is
-// multiplied by its factor, which is 0 if it isn't in use.
+// `words` are up words of `space`. `ket` has just those words, and `bra` has all that they can
+// reach by XORing `change` into their label. Each lane is multiplied by its factor, which is 0 if
+// it isn't in use.
 pub data Batch {
   space: read Space,
   words: [Word],
-  first_row: Size,
   change: Label,
   width: Width,
   factors: [F64; max_width],
   ket: Panel,
   bra: Panel,
 }
-
-// One of the ket's words, with its rank and its amplitudes.
-data Start<width> { word: Word, row: Size, amplitudes: [F64; width] }
 
 // Visits the `from`, the `to` and the term of each hop and stay that starts in one of `origins`.
 pub inline fn Batch.each_single(self, origins: Word, visit: fn(Orbital, Orbital, F64)) {
@@ -86,27 +82,26 @@ inline fn Batch.follow_doubles<width>(self, low: Orbital, visit: fn(Couple, Coup
   }
 }
 
-inline fn Batch.start<width>(self, at: Size) -> Start<width> {
+// The amplitudes of one of the ket's words, times the factors.
+inline fn Batch.start<width>(self, at: Size) -> [F64; width] {
   var amplitudes = [0.0; width]
   items = @ket.items[at * @ket.stride..at * @ket.stride + width]
   for lane in 0..width { amplitudes[lane] = items[lane] * @factors[lane] }
-  Start { word: @words[at], row: @first_row + at, amplitudes }
+  amplitudes
 }
 
 // The sign flips for each electron in `passed`.
-inline fn Batch.term<width>(self, start: Start<width>, end: Word, passed: Word) -> F64 {
+inline fn Batch.term<width>(self, start: [F64; width], end: Word, passed: Word) -> F64 {
   simd512.enable()
-
-  // A nearly full spin's moves are mostly stays, and its words can be slow to rank.
-  row = if end == start.word { start.row } else { @space.row_of(end) }
+  row = @space.quick_row_of(end)
   items = @bra.items[row * @bra.stride..row * @bra.stride + width]
   sign = signs[passed.count_ones() % 2]
-  if width == 1 { return sign * start.amplitudes[0] * items[0] }
+  if width == 1 { return sign * start[0] * items[0] }
   var sums = [0.0; lanes]
   for vector in 0..width / lanes {
     for lane in 0..lanes {
       at = vector * lanes + lane
-      sums[lane] = start.amplitudes[at].mul_add(items[at], sums[lane])
+      sums[lane] = start[at].mul_add(items[at], sums[lane])
     }
   }
 

@@ -15,6 +15,7 @@ pub fn no_singles() -> Singles { List.filled(max_orbitals, [0.0; max_orbitals]) 
 
 pub fn singles(bra: View, ket: View) -> Singles {
   var sums = no_singles()
+  if ket.space.up == 0 { return sums }
   each_batch(bra, ket, batch => {
     sums[..ket.space.ranking.orbitals.size].parallel_each((from, edit line) => {
       add_singles(batch, from, edit line)
@@ -75,7 +76,6 @@ inline fn each_batch(bra: View, ket: View, visit: fn(Batch)) {
         visit(Batch {
           space: bra.space,
           words,
-          first_row,
           change,
           width,
           factors,

@@ -1,4 +1,5 @@
 // All the arrangements that have given electron counts and a given label, and their dense indexes.
+import hint
 import ./bits { Count, Word }
 import ./moves { Arrangement }
 import ./numbering { Numbering, the_tables_are_right }
@@ -174,6 +175,20 @@ pub inline fn Space.each<E>(self, visit: fn(Int, Arrangement) fails E) fails E {
 // The row that one of the space's up words has in its block.
 internal inline fn Space.row_of(self, word: Word) -> Int {
   @numbering.row_of(word) else @ranking.rank(word).1
+}
+
+// The same, but quicker if there are no tables and the word has fewer holes than electrons.
+internal inline fn Space.quick_row_of(self, word: Word) -> Int {
+  @numbering.row_of(word) else @rank_by_fewer(word)
+}
+
+// Inverting words reverses their order, so ranking the holes counts back from the last row.
+fn Space.rank_by_fewer(self, word: Word) -> Int {
+  hint.no_inline()
+  holes = ~word & bits.below(@ranking.orbitals.size)
+  if holes.count_ones() >= @up { return @ranking.rank(word).1 }
+  (label, rank) = @ranking.rank(holes)
+  @ranking.count(holes.count_ones(), label) - 1 - rank
 }
 
 // Whether there's a block for this label, and for the label after this change.

@@ -113,3 +113,8 @@ test "each stops at its closure's first failure" {
   space = Space.new(Orbitals.unlabeled(64), 0, 32)
   expect space.each((index, _) => if index == 9 { fail Enough { index } }) fails Enough { index: 9 }
 }
+
+test "a word has the same row whether its electrons or its holes are ranked" (drawn: [Label; 7]) {
+  space = Space.new(Orbitals.labeled(drawn.map(label => label & 0b1001)), each(0..=7), 0)
+  for word in words_of(7, space.up) { expect space.quick_row_of(word) == space.row_of(word) }
+}

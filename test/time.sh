@@ -5,4 +5,4 @@ work=$(mktemp -d)
 trap 'rm -rf "$work"' EXIT
 
 stet build checks/time.stet -o "$work/time"
-STET_CORES=1 "$work/time"
+STET_CORES=1 "$work/time" operator
