@@ -1,13 +1,17 @@
-// large check [EFFORT] | large bits
+// large check [EFFORT] | large bits | large densities | large density-bits
 //
 // Applies operators on real threads, to spaces that are too large for the plain version. `check`
 // works out every item of the output again, a move at a time. EFFORT multiplies the number and the
 // size of the generated spaces. `bits` prints a hash of each output, for comparing two runs.
+// The other two do the same for densities and spin.
 import cores
-import electrons { Hop, Label, Move, Operator, Orbitals, Space, Spin }
+import electrons { Densities, Hop, Label, Move, Operator, Orbitals, Space, Spin, spin_squared }
+import math
 import parallel
 import random
 import /src/operator { Methods }
+
+part large_densities
 
 // Whole numbers are small, so that nothing is rounded and the answers are exact.
 type Numbers = whole | fractional
@@ -25,7 +29,12 @@ fn main() {
       Console.print("{cores.count()} cores")
       each_space(1, (_, space) => Console.print(hash_of_output(space).hex(16)))
     }
-    else => panic("say check or bits")
+    "densities" => each_space(1, (orbitals, space) => check_densities(orbitals, space))
+    "density-bits" => {
+      Console.print("{cores.count()} cores")
+      each_space(1, (_, space) => Console.print(hash_of_densities(space).hex(16)))
+    }
+    else => panic("say check, bits, densities or density-bits")
   }
 }
 
@@ -96,9 +105,11 @@ fn each_space(effort: Int, visit: fn(Orbitals, Space)) {
   }
 }
 
-fn hash_of_output(space: Space) -> u64 {
+fn hash_of_output(space: Space) -> u64 { hash_of(applied(space, :fractional, has_stays: true)) }
+
+fn hash_of(items: [F64]) -> u64 {
   var hash: u64 = 0
-  for item in applied(space, :fractional, has_stays: true) {
+  for item in items {
     hash = (hash ^ item.bits()) *% 0x9e37_79b9_7f4a_7c15
     hash ^= hash >> 32
   }
