@@ -1,7 +1,9 @@
 // bench ORBITALS UP DOWN LABELS
 //
 // Times the package on one space, whose orbitals take the labels from 0 to LABELS - 1 in turn.
-import electrons { Hop, Label, Move, Operator, Orbitals, Space }
+import electrons {
+  Densities, Hop, Label, Move, Operator, Orbitals, SingleDensities, Space, spin_squared,
+}
 import math
 import random
 
@@ -20,6 +22,7 @@ fn main() -> u8 {
   time_indexes(space)
   time_moves(orbitals, space)
   time_operator(space)
+  time_densities(space)
   0
 }
 
@@ -102,6 +105,25 @@ fn time_operator(space: Space) {
   // The numbers are whole and small, so nothing was rounded.
   if products[0] != products[1] { panic("the matrix isn't symmetric") }
   Console.print("symmetric       {products[0]}")
+}
+
+fn time_densities(space: Space) {
+  var rng = random.new(1)
+  state = List.filled_by(space.size, _ => 1.0 + rng.float())
+  timed("spin_squared", () => {
+    _ = spin_squared(space, state) catch _ { panic("the state has a spin") }
+    space.size
+  })
+
+  timed("singles", () => {
+    _ = SingleDensities.new(space, state, space, state) catch _ { panic("the spaces match") }
+    space.size
+  })
+
+  timed("densities", () => {
+    _ = Densities.new(space, state, space, state) catch _ { panic("the spaces match") }
+    space.size
+  })
 }
 
 fn symmetric_weight(move: Move) -> F64 {
