@@ -56,6 +56,8 @@ pub fn SingleDensities.new(
   ket_space: Space,
   ket: [F64],
 ) -> SingleDensities fails DensityError {
+  claim succeeds == can_be_paired(bra_space, bra, ket_space, ket)
+
   check(bra_space, bra, ket_space, ket)
   if bra.is_empty() or ket.is_empty() {
     return SingleDensities { up: no_singles(), down: no_singles() }
@@ -73,6 +75,8 @@ pub fn SingleDensities.new(
 // The two spaces must be the same, apart from their own labels.
 pub fn Densities.new(bra_space: Space, bra: [F64], ket_space: Space, ket: [F64]) -> Densities
     fails DensityError {
+  claim succeeds == can_be_paired(bra_space, bra, ket_space, ket)
+
   singles = SingleDensities.new(bra_space, bra, ket_space, ket)
   if bra.is_empty() or ket.is_empty() {
     empty = DoubleTable.empty()
@@ -95,6 +99,8 @@ pub fn Densities.new(bra_space: Space, bra: [F64], ket_space: Space, ket: [F64])
 }
 
 fn check(bra_space: Space, bra: [F64], ket_space: Space, ket: [F64]) fails DensityError {
+  claim succeeds == can_be_paired(bra_space, bra, ket_space, ket)
+
   (left, right) = (bra_space.ranking.orbitals, ket_space.ranking.orbitals)
   if left.size != right.size {
     fail :orbital_counts(CountMismatch { bra: left.size, ket: right.size })
@@ -119,6 +125,16 @@ fn check(bra_space: Space, bra: [F64], ket_space: Space, ket: [F64]) fails Densi
   if ket.size != ket_space.size {
     fail :ket_size(SizeMismatch { expected: ket_space.size, given: ket.size })
   }
+}
+
+spec fn can_be_paired(bra_space: Space, bra: [F64], ket_space: Space, ket: [F64]) -> Bool {
+  (left, right) = (bra_space.ranking.orbitals, ket_space.ranking.orbitals)
+  left.size == right.size
+    and every orbital in 0..left.size { left.label(orbital) == right.label(orbital) }
+    and bra_space.up == ket_space.up
+    and bra_space.down == ket_space.down
+    and bra.size == bra_space.size
+    and ket.size == ket_space.size
 }
 
 // The density of a hop or a stay.

@@ -1,5 +1,6 @@
 // The package's rules that compare several calls. This file is only here for its proofs.
 import ./bits
+import ./density { Densities }
 import ./moves { Arrangement, Hop, Move, Sign, Spin }
 import ./space as spaces { Space }
 import ./symmetry { Label, Orbitals }
@@ -220,4 +221,26 @@ pub fn each_agrees_with_index_of(space: Space) -> Bool {
   })
 
   is_right and count == space.size
+}
+
+pub proof fn a_double_has_one_density_in_either_order(
+  densities: Densities,
+  first: Hop,
+  second: Hop,
+) {
+  claim identical(densities.of(:double(first, second)), densities.of(:double(second, first)))
+}
+
+pub proof fn a_double_whose_hops_share_a_slot_has_no_density(
+  densities: Densities,
+  first: Hop,
+  second: Hop,
+) {
+  spec share_an_orbital = first.from == second.from
+    or first.from == second.to
+    or first.to == second.from
+    or first.to == second.to
+  claim if first.spin == second.spin and share_an_orbital {
+    densities.of(:double(first, second)) == 0.0
+  }
 }

@@ -32,6 +32,9 @@ pub SpinError is Shown {
 data Flip { space: read Space, vector: [F64], largest: F64, to: Spin }
 
 pub fn spin_squared(space: Space, vector: [F64]) -> F64 fails SpinError {
+  claim (fails :wrong_size(_)) == (vector.size != space.size)
+  claim fails == (vector.size != space.size or every amplitude in vector { amplitude == 0.0 })
+
   if vector.size != space.size {
     fail :wrong_size(SizeMismatch { expected: space.size, given: vector.size })
   }
