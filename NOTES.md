@@ -29,5 +29,6 @@ None.
 - A move's density is a sum over the ket's arrangements from which it leads into the bra's space: the ket's amplitude at the start, times the sign, times the bra's amplitude at the end. Neither vector is normalized.
 - A density is exactly 0 if its move can never be made, names an orbital outside the space or doesn't turn the ket's label into the bra's, or if either space is empty.
 - A bra and a ket must have the same orbitals, orbital labels and electron counts, and each must have its space's size, even if the other is empty. Anything else is a failure.
-- S² is divided by the vector's squared length. A vector of the wrong size, or with no amplitude other than 0, is a failure, so an empty space has no spin.
+- An amplitude that isn't finite can give NaN for the spin, and for the densities of the moves that start or end at it. Other densities aren't affected.
+- S² is divided by the vector's squared length. A vector of the wrong size, or with no amplitude other than 0, is a failure, so an empty space has no spin. Finite amplitudes may be as large or as small as a float allows.
 - With 7 and 7 electrons in 14 unlabeled orbitals, and 8 and 8 in 16 with 8 labels, all the densities take at most ten times as long as `apply`, and the singles or the spin at most three times. There, none takes as much extra memory as one vector. On no space is the work far slower than following each move by itself.

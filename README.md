@@ -1,6 +1,6 @@
 # electrons
 
-A Stet package for configuration interaction. It stores which orbitals hold electrons as one 64-bit word for each spin, and numbers those arrangements densely. It generates every move of one or two electrons with its sign, filters the moves by XOR symmetry labels, and applies weighted moves to a vector without storing a matrix.
+A Stet package for configuration interaction. It stores which orbitals hold electrons as one 64-bit word for each spin, and numbers those arrangements densely. It generates every move of one or two electrons with its sign, filters the moves by XOR symmetry labels, and applies weighted moves to a vector without storing a matrix. It also works out density matrices, transition densities and total spin.
 
 Add it to a program with `stet add DIR chem/electrons`, where DIR is this folder.
 
@@ -43,6 +43,11 @@ fn main() {
 | `space.index_of(arrangement)`, `space.arrangement_at(index)` | Convert to and from `0..space.size`, and return none for what's outside the space. |
 | `Operator.new(space, weight)`, `Operator.with_stays(space, weight)` | Ask once for each move's weight. |
 | `operator.apply(input, edit output)` | Overwrites `output`. Each move adds weight × sign × the input where it starts to the output where it ends. |
+| `Densities.new(bra_space, bra, ket_space, ket)` | Works out the density of every single and double, stays included. |
+| `SingleDensities.new(bra_space, bra, ket_space, ket)` | Works out just the singles, far more cheaply. `densities.singles` is one of these too. |
+| `densities.of(move)`, `singles.of(hop)` | Look up a density, in any form of the move. |
+| `densities.one(p, q)`, `singles.one(p, q)`, `densities.two(p, q, r, s)` | Look up the matrices that are summed over spin. |
+| `spin_squared(space, vector)` | Returns the expectation of S², divided by the vector's squared length: 0 for a singlet, 2 for a triplet. |
 
 ## A Hamiltonian
 
@@ -53,9 +58,40 @@ A Hamiltonian also depends on the electrons that don't move. `Operator.with_stay
 | `:single(a)` | h(a.to, a.from) |
 | `:double(a, b)` | (a.to a.from \| b.to b.from), minus (a.to b.from \| b.to a.from) if the spins are the same |
 
-[demo/main.stet](demo/main.stet) finds the lowest energies of a model of benzene that way, and is a good program to start from:
+[demo/main.stet](demo/main.stet) finds the lowest energies of a model of benzene that way, prints each state's S², and is a good program to start from:
 
     stet build demo/main.stet -o tmp/demo && tmp/demo
+
+## Densities and spin
+
+A move's density is a sum over the ket's arrangements from which the move leads into the bra's space: the ket's amplitude at the start, times the sign, times the bra's amplitude at the end. It's exactly 0 if the move can never be made, or names an orbital outside the space.
+
+```stet
+import chem/electrons { Densities, Hop, Orbitals, SingleDensities, Space, spin_squared }
+
+fn main() {
+  orbitals = Orbitals.labeled([0, 1])
+  even = Space.new(orbitals, up: 1, down: 1, label: 0)
+  odd = Space.new(orbitals, up: 1, down: 1, label: 1)
+  (ground, excited) = ([4.0, -3.0], [1.0, 1.0])
+
+  // The bra comes first, and then the ket. Neither is normalized.
+  own = Densities.new(even, ground, even, ground)
+  both = own.of(:double(Hop { spin: :up, from: 0, to: 1 }, Hop { spin: :down, from: 0, to: 1 }))
+  Console.print("{both} {own.one(0, 0)} {own.two(1, 0, 1, 0)}")  // -12 32 -24
+
+  // A transition's brightness needs only the singles, and its two states may differ in label.
+  transition = SingleDensities.new(odd, excited, even, ground)
+  Console.print("{transition.one(1, 0)} {spin_squared(odd, excited)}")  // 8 0
+}
+```
+
+The two spaces must have the same orbitals, orbital labels and electron counts. If they don't, or a vector has the wrong size, the call fails with a `DensityError` that says what's wrong. `spin_squared` fails with a `SpinError` if its vector has the wrong size, or only zeros.
+
+- `one(p, q)` is the sum over spins σ of ⟨bra| a†(pσ) a(qσ) |ket⟩. So its electron goes from q to p.
+- `two(p, q, r, s)` is the sum over spins σ and τ of ⟨bra| a†(pσ) a†(rτ) a(sτ) a(qσ) |ket⟩, whichever of the orbitals are equal.
+
+A normalized state's energy is then Σ h(p, q) one(p, q) + ½ Σ (pq|rs) two(p, q, r, s), as in [demo/main.tests](demo/main.tests).
 
 ## Speed
 
@@ -86,6 +122,24 @@ On one core, generating a move takes 1 to 5 ns, and `arrangement_at` 50 to 100 n
 
     stet build bench/load.stet -o tmp/load && tmp/load
 
+### Densities and spin
+
+bench/main.stet times these too. They're from a slower machine, four cores of an Intel Xeon with AVX-512, so its `apply` is given too. Its times varied by up to a third from run to run.
+
+| Orbitals | Up, down | Labels | One `apply` | All densities | Singles | Spin |
+|-:|-:|-:|-:|-:|-:|-:|
+| 12 | 6, 6 | 1 | 0.045 s | 0.19 s | 0.012 s | 0.007 s |
+| 14 | 7, 7 | 1 | 0.95 s | 4.9 s | 0.26 s | 0.10 s |
+| 16 | 8, 8 | 8 | 0.85 s | 3.5 s | 0.30 s | 0.24 s |
+| 64 | 2, 2 | 1 | 1.9 s | 12 s | 0.21 s | 0.04 s |
+| 20 | 10, 2 | 1 | 5.1 s | 25 s | 1.1 s | 0.14 s |
+| 22 | 11, 0 | 1 | 0.95 s | 4.5 s | 0.13 s | 0.001 s |
+
+The densities have a job for each orbital, so they use no more cores than that. For the second and third rows, they take under 10 MB on four cores, beside vectors of 94 MB and 166 MB, and the spin takes next to nothing. Two things can take much more:
+
+- All the densities of 64 unlabeled orbitals take up to 200 MB, however few electrons there are.
+- If one spin has only tens or hundreds of words of each label, the scratch space can be a large part of a vector. With 2 and 9 electrons in 18 unlabeled orbitals, a vector is 60 MB, and the densities take 15 MB.
+
 ## What's proved
 
 The rules that compare several calls are in [src/laws.stet](src/laws.stet) and [src/generating_laws.stet](src/generating_laws.stet).
@@ -101,6 +155,9 @@ The rules that compare several calls are in [src/laws.stet](src/laws.stet) and [
 - `Orbitals.labeled` and `Orbitals.unlabeled` fail exactly when there are over 64 orbitals, and otherwise give them your labels, or all 0.
 - `each`, `each_move`, `after`, `index_of`, `arrangement_at` and the inner loops of `apply` never allocate, apart from what your own closure does. Those are the loops that copy or multiply amplitudes, including the kernel for every size of tile. Each of its jobs does allocate its scratch space and its lists of rows.
 - `apply` fails exactly when a vector has the wrong size, and then leaves the output alone. Nothing is proved about its numbers.
+- `Densities.new` and `SingleDensities.new` fail exactly when the spaces differ in their orbitals, orbital labels or electron counts, or a vector has the wrong size. `spin_squared` fails exactly when its vector has the wrong size, or no amplitude other than 0. That these calls don't panic is only tested, as are their numbers.
+- A double has the same density whichever hop is first, and exactly 0 if its hops share a slot.
+- `of`, `one` and `two` never allocate, and nor do the loops that copy or multiply amplitudes for the densities, or the one that flips electrons for the spin. The code around those loops does allocate its scratch space.
 
 The proofs take for granted the claims of Stet's own libraries, that parallel work gives a plain loop's result, and that memory and time don't run out. They don't assume that any of this package's code is unused.
 
@@ -119,9 +176,14 @@ The plain version that the tests compare with keeps its electrons in a list.
 - Each method asks for a weight at most once, in one form, and never for a move that changes the label.
 - No matrix is stored. Making an operator for a large space allocates less than half of a vector, and what `apply` allocates grows no faster than the space.
 - Making and applying an operator takes at most ten times as long as following each move by itself would, plus a fixed allowance. [test/time.sh](test/time.sh) checks that on about 400 spaces, with up to 64 orbitals and 256 labels.
+- The densities, `one`, `two` and the spin are the plain version's, for every form of a move, and between different labels. They're the same in unlabeled orbitals, and the sum of weight times density is the bra's product with an applied operator. Those tests use whole numbers, and ask for exact densities.
+- A move that can never be made has exactly 0, even if every amplitude is NaN. A move also has 0 if it names an orbital outside the space, or if a space is empty.
+- [test/large_densities.sh](test/large_densities.sh) checks an optimized build's densities and spin on large spaces, and that they have the same bits on 1, 3 and 7 cores.
+- With 7 and 7 electrons in 14 orbitals, and 8 and 8 in 16 with 8 labels, all the densities take at most ten times as long as `apply`, and the singles or the spin at most three times. [test/density_cost.sh](test/density_cost.sh) checks that on one core.
+- The densities and the spin take at most ten times as long as following each move by itself would, plus a fixed allowance. [slow/density_time.sh](slow/density_time.sh) checks that on the same 400 spaces as test/time.sh. It takes two minutes, so run it by hand.
 
 The times and the memory under Speed were measured by hand.
 
 ## What's checked as it runs
 
-`each_move` and `label_of` check that every electron is in one of the orbitals, and panic if not. `orbitals.can_hold(arrangement)` tells you beforehand. An index or a sum of integers that isn't proved to be in range is checked too, as many in `apply` are.
+`each_move` and `label_of` check that every electron is in one of the orbitals, and panic if not. `orbitals.can_hold(arrangement)` tells you beforehand. An index or a sum of integers that isn't proved to be in range is checked too, as many in `apply` and the densities are.
