@@ -1,5 +1,4 @@
 // All the arrangements that have given electron counts and a given label, and their dense indexes.
-import hint
 import ./bits { Count, Word }
 import ./moves { Arrangement }
 import ./numbering { Numbering, the_tables_are_right }
@@ -184,7 +183,6 @@ internal inline fn Space.quick_row_of(self, word: Word) -> Int {
 
 // Inverting words reverses their order, so ranking the holes counts back from the last row.
 fn Space.rank_by_fewer(self, word: Word) -> Int {
-  hint.no_inline()
   holes = ~word & bits.below(@ranking.orbitals.size)
   if holes.count_ones() >= @up { return @ranking.rank(word).1 }
   (label, rank) = @ranking.rank(holes)
