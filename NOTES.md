@@ -1,7 +1,7 @@
 # Notes
 
 ## Open questions about the spec
-None.
+- Should spin-orbital numbers be able to flip a spin, as "0 to 5" or "0, 2 to 4, 5" would? The ticket that added them doesn't list those among the moves that have no answer, but SPEC.md says that every move preserves the electron count of each spin. So rule 1 is kept, and they have no answer.
 
 ## Rules that must always hold
 1. A move never changes how many electrons there are of either spin.
@@ -13,11 +13,15 @@ None.
 7. Within one space, for any weights, a bra's dot product with the operator applied to a ket is the sum of weight times density over the moves that the operator weighs, up to rounding.
 8. Symmetry never changes an answer. The same states in unlabeled orbitals, with 0 for the other arrangements, have the same densities and spin, up to rounding.
 9. `apply`, the densities and the spin give the same bits on any number of cores.
+10. A move of hops that has no stay gives the same answer by its spin-orbital numbers, with its first hop as i to a, and any second as j to b.
+11. Making a move from numbers never allocates, and never panics, whatever the integers are.
 
 ## Other rules
 - A weight depends on the move alone. A Hamiltonian also depends on the electrons that don't move, so a caller can ask to weigh those too, as hops that stay where they are.
 - A symmetry label has 8 bits.
 - An electron doesn't pass those of the other spin: all the up slots come before all the down slots. A program that interleaves the spins gives some arrangements the opposite sign.
+- Spin-orbital number 2p is the up slot of orbital p, and 2p + 1 is its down slot. "i to a" has the sign of c†(a) c(i), and "i, j to a, b" that of c†(a) c†(b) c(j) c(i), in the package's order of slots and not that of the numbers. Neither pair need be sorted, and i needn't have a's spin.
+- Numbers have no answer if a slot to be emptied is empty at the start, a slot to be filled is occupied at the start, a number appears twice or is outside 0 to 127, or a spin's electron count would change. So a stay has no answer.
 - A space's arrangements are ordered by the label of the up word, then by that word as a number, and then by the down word.
 - A space whose label no arrangement has is empty, and isn't an error.
 - The two hops of a double must both be possible at the start, and can't share a slot. So an electron can't go to the slot that the other is leaving.
