@@ -20,6 +20,9 @@ pub type Move = moves.Move
 pub type Sign = moves.Sign
 pub type Outcome = moves.Outcome
 
+// An excitation is a move that's given by spin-orbital numbers, such as "1, 2 to 4, 5".
+pub type Excitation = moves.Excitation
+
 // Orbitals have symmetry labels, and generate the moves that keep an arrangement's label.
 pub type Label = symmetry.Label
 pub type Orbitals = symmetry.Orbitals

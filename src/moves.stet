@@ -1,6 +1,8 @@
 // Arrangements of electrons, the moves between them, and the signs of those moves.
 import ./bits { Orbital, Word }
 
+part excitation
+
 pub type Spin = up | down
 
 // The orbitals that hold an electron of each spin. Chemists call this a determinant.

@@ -55,6 +55,36 @@ fn first_slot(hop: Hop) -> Int {
   if hop.spin is :up { 0 } else { 64 }
 }
 
+// The slot that a spin-orbital number names.
+pub fn numbered_slot(number: Int) -> Int { number % 2 * 64 + number / 2 }
+
+// Takes the steps of c†(a) c†(b) c(j) c(i) from the right, given the numbers [i, j] and [a, b].
+pub fn after_numbers(start: Arrangement, emptied: [Int], filled: [Int]) -> Outcome? {
+  numbers = emptied + filled
+  for number in numbers {
+    if number < 0 or number > 127 or numbers.count(other => other == number) > 1 { return none }
+  }
+
+  var slots = slots_of(start), swaps = 0
+  up_count = slots.count(slot => slot < 64)
+  for number in emptied {
+    at = try slots.find(numbered_slot(number))
+    _ = slots.remove(at)
+    swaps += at
+  }
+
+  for number in reverse filled {
+    slot = numbered_slot(number)
+    if slots.has(slot) { return none }
+    at = slots.count(other => other < slot)
+    slots.insert(at, slot)
+    swaps += at
+  }
+
+  if slots.count(slot => slot < 64) != up_count { return none }
+  Outcome { arrangement: arrangement_of(slots), sign: if swaps % 2 == 0 { :plus } else { :minus } }
+}
+
 pub fn label_of(labels: [u8], arrangement: Arrangement) -> u8 {
   var label: u8 = 0
   for slot in slots_of(arrangement) { label ^= labels[slot % 64] }
