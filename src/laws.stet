@@ -1,11 +1,11 @@
 // The package's rules that compare several calls. This file is only here for its proofs.
 import ./bits
 import ./density { Densities }
-import ./moves { Arrangement, Hop, Move, Sign, Spin }
+import ./moves { Arrangement, Excitation, Hop, Move, Sign, Spin }
 import ./space as spaces { Space }
 import ./symmetry { Label, Orbitals }
 
-part generating_laws
+part excitation_laws, generating_laws
 
 pub proof fn a_move_keeps_the_electron_counts(start: Arrangement, move: Move) {
   claim if start.after(move) is some(end) {
