@@ -1,7 +1,7 @@
 // The package's rules that compare several calls. This file is only here for its proofs.
 import ./bits
 import ./density { Densities }
-import ./moves { Arrangement, Excitation, Hop, Move, Sign, Spin }
+import ./moves { Arrangement, Excitation, Hop, Move, Outcome, Sign, Spin }
 import ./space as spaces { Space }
 import ./symmetry { Label, Orbitals }
 

@@ -1,6 +1,6 @@
 part of bits
 
-proof fn flipping_changes_the_count(word: Word, orbital: Orbital) {
+pub proof fn flipping_changes_the_count(word: Word, orbital: Orbital) {
   claim (word ^ only(orbital)).count_ones()
     == word.count_ones() + if has(word, orbital) { -1 } else { 1 } by bits
 }
@@ -88,4 +88,17 @@ pub proof fn crossing_flips_the_sign(
 
   flipping_changes_the_parity(word, from, between(a, b))
   flipping_changes_the_parity(word ^ only(from), to, between(a, b))
+}
+
+pub proof fn flipping_changes_the_count_below(word: Word, orbital: Orbital, end: Orbital) {
+  claim (count_below(word ^ only(orbital), end) % 2 != count_below(word, end) % 2)
+    == (orbital < end)
+
+  flipping_changes_the_parity(word, orbital, below(end))
+}
+
+pub proof fn passing_is_counting_below_both_ends(word: Word, a: Orbital, b: Orbital) {
+  require a != b
+  claim passes_odd(word, a, b)
+    == ((count_below(word, a) + count_below(word, b) + Int(has(word, min(a, b)))) % 2 == 1) by bits
 }
