@@ -33,6 +33,7 @@ fn main() {
 | Call | What it does |
 |-|-|
 | `arrangement.after(move)` | Returns the new arrangement and the sign, or none if the move can't be made. |
+| `arrangement.after_excitation(excitation)` | Does the same for a move that's given by spin-orbital numbers. |
 | `move.reversed()` | Returns the move that undoes it. |
 | `sign.factor()`, `sign.times(other)` | Return a sign as 1.0 or -1.0, and the product of two. |
 | `Orbitals.labeled(labels)`, `Orbitals.unlabeled(count)` | Make up to 64 orbitals. Labels are bytes, and 0 is totally symmetric, so subtract 1 from Molpro's. |
@@ -48,6 +49,37 @@ fn main() {
 | `densities.of(move)`, `singles.of(hop)` | Look up a density, in any form of the move. |
 | `densities.one(p, q)`, `singles.one(p, q)`, `densities.two(p, q, r, s)` | Look up the matrices that are summed over spin. |
 | `spin_squared(space, vector)` | Returns the expectation of S², divided by the vector's squared length: 0 for a singlet, 2 for a triplet. |
+
+## Moves from spin-orbital numbers
+
+Number 2p is the up slot of orbital p, and 2p + 1 is its down slot. Write "i to a" as `:single(i, a)`, and "i, j to a, b" as `:double(i, j, a, b)`. Neither pair need be sorted.
+
+```stet
+import chem/electrons { Arrangement, Excitation }
+
+fn main() {
+  start = Arrangement { up: 0b0011, down: 0b0011 }
+  excitations: List<Excitation> = [
+    :single(0, 4),        // 0110 0011 minus
+    :double(1, 2, 4, 5),  // 0101 0110 plus
+    :double(1, 2, 5, 4),  // 0101 0110 minus
+    :single(0, 5),        // no answer
+  ]
+
+  for excitation in excitations {
+    if start.after_excitation(excitation) is some(end) {
+      Arrangement { up, down } = end.arrangement
+      Console.print("{up.to_radix(2, 4)} {down.to_radix(2, 4)} {end.sign}")
+    } else {
+      Console.print("no answer")
+    }
+  }
+}
+```
+
+The sign is that of c†(a) c(i), or of c†(a) c†(b) c(j) c(i), with the rightmost step first. Each step flips it once for each electron that's then in an earlier slot, so exchanging i and j, or a and b, flips it. **"Earlier" is in this package's order, where all the up slots come before all the down slots:** 0, 2, …, 126, and then 1, 3, …, 127. A program that orders the slots by their numbers gives some moves the opposite sign.
+
+There's no answer if a slot to be emptied is empty at the start, a slot to be filled is occupied at the start, or a number appears twice or is outside 0 to 127. So a stay has none. Nor have numbers that would change a spin's electron count, such as "0 to 5", since no move does that.
 
 ## A Hamiltonian
 
@@ -142,11 +174,13 @@ The densities have a job for each orbital, so they use no more cores than that. 
 
 ## What's proved
 
-The rules that compare several calls are in [src/laws.stet](src/laws.stet) and [src/generating_laws.stet](src/generating_laws.stet).
+The rules that compare several calls are in [src/laws.stet](src/laws.stet), [src/excitation_laws.stet](src/excitation_laws.stet) and [src/generating_laws.stet](src/generating_laws.stet).
 
 - A move that's made by `after` keeps the electron count of each spin. Its reverse can always be made, and gets back to the start with a positive sign overall.
 - A single can be made exactly when its electron is there and either stays or has a free slot to go to. It moves that electron and no other. Its sign is minus exactly when it passes an odd number of electrons of its spin.
 - A double can be made exactly when both of its singles can and they share no slot. It does what those two do in turn, in either order.
+- `after_excitation` has an answer exactly when its numbers are all different and from 0 to 127, the slots to be emptied are occupied, those to be filled are free, and it fills as many slots of each spin as it empties. It changes just those slots, with the sign of c†(a) c(i) or c†(a) c†(b) c(j) c(i) in the package's order. It never allocates or panics, whatever the integers are.
+- It keeps the electron count of each spin, and "a to i" or "a, b to i, j" gets back to the start with a positive sign overall. A move of hops that has no stay gives the same answer by its numbers as by `after`.
 - Every move that `each_move` visits comes with the arrangement and the sign that `after` gives, so the rules above hold for it too.
 - `each_move` ends if your closure does. Unless it fails or panics, it has then visited each move within the orbitals that keeps the label, once, and no other. Stays are left out, and a double comes in one form. Each arrangement that such a move can reach is reached by exactly one of those visited. This proof counts the moves that reach `Tally.offer`, the small helper that calls your closure.
 - Indexing and unindexing are exact inverses, and never panic. Just the arrangements that fit in a space's orbitals and have its counts and label get an index, and the indexes fill `0..size`. They go by the up word's label, then the up word, then the down word. That holds with or without the tables.
