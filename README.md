@@ -174,26 +174,26 @@ The densities have a job for each orbital, so they use no more cores than that. 
 
 ## What's proved
 
-The rules that compare several calls are in [src/laws.stet](src/laws.stet), [src/excitation_laws.stet](src/excitation_laws.stet) and [src/generating_laws.stet](src/generating_laws.stet).
+The rules that compare several calls are in [src/laws.stet](src/laws.stet), [src/excitation_laws.stet](src/excitation_laws.stet) and [src/generating_laws.stet](src/generating_laws.stet). A call is proved not to panic only where its rule says so. Elsewhere that's only tested, and "fails" means that the call returns an error.
 
 - A move that's made by `after` keeps the electron count of each spin. Its reverse can always be made, and gets back to the start with a positive sign overall.
 - A single can be made exactly when its electron is there and either stays or has a free slot to go to. It moves that electron and no other. Its sign is minus exactly when it passes an odd number of electrons of its spin.
 - A double can be made exactly when both of its singles can and they share no slot. It does what those two do in turn, in either order.
 - `after_excitation` has an answer exactly when its numbers are all different and from 0 to 127, the slots to be emptied are occupied, those to be filled are free, and it fills as many slots of each spin as it empties. It changes just those slots, with the sign of c†(a) c(i) or c†(a) c†(b) c(j) c(i) in the package's order. It never allocates or panics, whatever the integers are.
-- It keeps the electron count of each spin, and "a to i" or "a, b to i, j" gets back to the start with a positive sign overall. A move of hops that has no stay gives the same answer by its numbers as by `after`.
+- `after_excitation` keeps the electron count of each spin, and "a to i" or "a, b to i, j" gets back to the start with a positive sign overall. A move of hops that has no stay gives the same answer by its numbers as by `after`.
 - Every move that `each_move` visits comes with the arrangement and the sign that `after` gives, so the rules above hold for it too.
-- `each_move` ends if your closure does. Unless it fails or panics, it has then visited each move within the orbitals that keeps the label, once, and no other. Stays are left out, and a double comes in one form. Each arrangement that such a move can reach is reached by exactly one of those visited. This proof counts the moves that reach `Tally.offer`, the small helper that calls your closure.
-- Indexing and unindexing are exact inverses, and never panic. Just the arrangements that fit in a space's orbitals and have its counts and label get an index, and the indexes fill `0..size`. They go by the up word's label, then the up word, then the down word. That holds with or without the tables.
-- `each` visits every index once, in order, with the arrangement that has that index. It ends, and never panics.
+- Unless your closure fails, `each_move` finds each move within the orbitals that keeps the label, once, and no other. It leaves out stays, and finds a double in just one form, so each arrangement that such a move can reach is reached once. It ends if your closure does. The last step, which calls your closure once for each move that's found, is only tested.
+- Indexing and unindexing are exact inverses, and never panic. Just the arrangements that fit in a space's orbitals and have its counts and label get an index, and the indexes fill `0..size`. They go by the up word's label, then the up word, then the down word. That holds with or without the tables that speed up `index_of`.
+- `each` visits every index once, in order, with the arrangement that has that index. It ends and never panics, if the same is true of your closure.
 - `Space.new` says that there are too many electrons exactly when a spin has more of them than there are orbitals. Otherwise it fails exactly when an Int can't count the arrangements.
 - `Orbitals.labeled` and `Orbitals.unlabeled` fail exactly when there are over 64 orbitals, and otherwise give them your labels, or all 0.
-- `each`, `each_move`, `after`, `index_of`, `arrangement_at` and the inner loops of `apply` never allocate, apart from what your own closure does. Those are the loops that copy or multiply amplitudes, including the kernel for every size of tile. Each of its jobs does allocate its scratch space and its lists of rows.
-- `apply` fails exactly when a vector has the wrong size, and then leaves the output alone. Nothing is proved about its numbers.
-- `Densities.new` and `SingleDensities.new` fail exactly when the spaces differ in their orbitals, orbital labels or electron counts, or a vector has the wrong size. `spin_squared` fails exactly when its vector has the wrong size, or no amplitude other than 0. That these calls don't panic is only tested, as are their numbers.
-- A double has the same density whichever hop is first, and exactly 0 if its hops share a slot.
+- `each`, `each_move`, `after`, `index_of`, `arrangement_at` and the inner loops of `apply` never allocate, apart from what your own closure does. The inner loops are those that copy or multiply amplitudes. The rest of `apply` does allocate scratch space.
+- `apply` fails exactly when a vector doesn't have the size that the operator expects, and then leaves the output alone. That it expects the size of your space is only tested, as are all of its numbers.
+- `Densities.new` and `SingleDensities.new` fail exactly when the spaces differ in their orbitals, orbital labels or electron counts, or a vector has the wrong size. `spin_squared` fails exactly when its vector has the wrong size, or no amplitude other than 0. Their numbers are only tested.
+- `densities.of` gives a double the same density whichever hop is first, and exactly 0 if its hops share a slot.
 - `of`, `one` and `two` never allocate, and nor do the loops that copy or multiply amplitudes for the densities, or the one that flips electrons for the spin. The code around those loops does allocate its scratch space.
 
-The proofs take for granted the claims of Stet's own libraries, that parallel work gives a plain loop's result, and that memory and time don't run out. They don't assume that any of this package's code is unused.
+The proofs take for granted the claims of Stet's own libraries, that parallel work gives a plain loop's result, and that memory and time don't run out.
 
 `each` and `each_move` are proved with this package's own closures. A claim of yours about what your closure does may need an `invariant` at the top of that closure.
 
@@ -201,9 +201,9 @@ The proofs take for granted the claims of Stet's own libraries, that parallel wo
 
 The plain version that the tests compare with keeps its electrons in a list.
 
-- The lists of hops in `each_move` never overflow, and your closure gets just the moves that the proof counts. Each move is checked with 32 electrons of each spin in 64 orbitals, where those lists are fullest.
+- The lists of hops in `each_move` never overflow, and your closure is called once for each move that's found. Each move is checked with 32 electrons of each spin in 64 orbitals, where those lists are fullest.
 - `each` and `each_move` stop at your closure's first failure.
-- Making a space or an operator doesn't panic.
+- `after`, the densities and the spin don't panic, and nor does making orbitals, a space or an operator.
 - `apply` doesn't panic, and gives the plain version's numbers. Every combination of its methods is forced on small spaces, and the kernel for each size of tile is given a tile of that size, so moving a threshold leaves none of them untested. The demo's energies match a separate calculation.
 - With whole numbers, those tests ask for exact answers. With fractional ones, an item may be off by 16 × `F64.epsilon()` × the sum of its terms' sizes. That's what the tests allow, and isn't a bound for all weights: [NOTES.md](NOTES.md) has the exceptions.
 - On large spaces, [test/large.sh](test/large.sh) checks every item of an optimized build's output against `each_move`, and fails if its spaces no longer reach each method. It also checks that `apply` gives the same bits on 1, 2, 3 and 7 cores. It tries only the vector instructions that the machine would use, so on one with AVX-512, `test/large.sh --no-avx512` tries the narrower ones.
