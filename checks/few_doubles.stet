@@ -1,21 +1,40 @@
+// few_doubles quick | few_doubles large
+//
 // Checks that a chain with a few weighted doubles takes at most three times as long to apply as its
 // hops between neighbors do alone. It uses this thread's CPU clock, so run it on one core.
 import cores
 import electrons { Hop, Move, Operator, Orbitals, Space, Spin }
+import random
 import unix { Process }
 
 const max_slowdown = 3.0
+const drawn_count = 27
 
 // What an operator makes of an input of ones.
 data Run { first_item: F64, sum: F64, seconds: F64 }
 
 fn main() {
   if cores.count() != 1 { panic("set STET_CORES to 1") }
-  for spin in Spin.all { check_known_answers(spin) }
+  match Env.args().first()?.text() else "" {
+    "quick" => {
+      for spin in Spin.all {
+        check_known_answers(spin)
+        check_drawn_doubles(24, 12, spin)
+      }
+
+      // One spin is nearly full, and the other has too many orbitals for a space's tables.
+      check_drawn_doubles(24, 17, :down)
+      check_drawn_doubles(32, 6, :up)
+    }
+    "large" => {
+      for spin in Spin.all { check_drawn_doubles(28, 14, spin) }
+    }
+    else => panic("say quick or large")
+  }
 }
 
 fn check_known_answers(spin: Spin) {
-  space = half_filled(24, spin)
+  space = space_of(24, 12, spin)
   alone = run_chain(space, [])
   alone.expect_answers(-1.0, -32_449_872.0)
 
@@ -28,9 +47,34 @@ fn check_known_answers(spin: Spin) {
   hopping.expect_quick("pairs that hop", alone)
 }
 
-fn half_filled(orbital_count: Size, spin: Spin) -> Space {
-  (up, down) = if spin is :up { (orbital_count / 2, 0) } else { (0, orbital_count / 2) }
+fn check_drawn_doubles(orbital_count: Size, electrons: Size, spin: Spin) {
+  Console.print("{electrons} {spin} electrons in {orbital_count} orbitals")
+  space = space_of(orbital_count, electrons, spin)
+  alone = run_chain(space, [])
+  for stays in 0..=2 {
+    doubles = drawn_doubles(stays, orbital_count, spin)
+    run_chain(space, doubles).expect_quick("{stays} of each double's hops staying", alone)
+  }
+}
+
+fn space_of(orbital_count: Size, electrons: Size, spin: Spin) -> Space {
+  (up, down) = if spin is :up { (electrons, 0) } else { (0, electrons) }
   Space.new(Orbitals.unlabeled(orbital_count), up, down)
+}
+
+// Each has this many stays, and is in the form that's weighed.
+fn drawn_doubles(stays: Size, orbital_count: Size, spin: Spin) -> List<Move> {
+  var rng = random.new(2 * orbital_count + Int(spin)), doubles = List<Move>()
+  var order = List.filled_by(orbital_count, orbital => orbital)
+  while doubles.size < drawn_count {
+    rng.shuffle(edit order)
+    a = Hop { spin, from: order[0], to: order[if stays > 0 { 0 } else { 2 }] }
+    b = Hop { spin, from: order[1], to: order[if stays > 1 { 1 } else { 3 }] }
+    (first, second) = if a.from < b.from { (a, b) } else { (b, a) }
+    if stays > 0 or first.to < second.to { doubles.push_unique(:double(first, second)) }
+  }
+
+  doubles
 }
 
 // The doubles in which two neighbors both go this far.

@@ -5,4 +5,4 @@ work=$(mktemp -d)
 trap 'rm -rf "$work"' EXIT
 
 stet build checks/few_doubles.stet -o "$work/few_doubles"
-STET_CORES=1 "$work/few_doubles"
+STET_CORES=1 "$work/few_doubles" quick
