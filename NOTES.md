@@ -29,6 +29,7 @@
 - A move and its reverse are weighed separately, so an operator needn't be symmetric. A move that changes the label is never weighed.
 - Weights and amplitudes aren't checked for being finite, so making an operator can't fail. One that's infinite, or near 1e308, can give NaN in items of the output that its move doesn't lead to, since some products with 0 are worked out and some are skipped. Some sums are up to 63 times too large until they're divided, so they overflow that much sooner.
 - Rounding in `apply` is relative to an item's own terms, with one exception. If a spin fills over two thirds of the orbitals, an enormous weight for a hop beside a stay of that spin also costs that hop precision where the stay's orbital is empty. With 5 electrons in 7 orbitals, 1e12 turns a hop's own weight of 0.3 into 0.30005.
+- With 12 electrons of one spin in 24 unlabeled orbitals, or 14 in 28, weighing any 27 doubles beside the hops between neighbors makes `apply` take at most three times as long as those hops alone.
 - In `apply`, speed comes before memory, even when the scratch space is as large as a vector. `listing_limit` makes that choice.
 - A move's density is a sum over the ket's arrangements from which it leads into the bra's space: the ket's amplitude at the start, times the sign, times the bra's amplitude at the end. Neither vector is normalized.
 - A density is exactly 0 if its move can never be made, names an orbital outside the space or doesn't turn the ket's label into the bra's, or if either space is empty.

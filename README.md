@@ -142,6 +142,8 @@ These are from four cores of an AMD EPYC with AVX-512, with a weight for every m
 
 `apply` shares the work of each move among all the words of the other spin. In the last row there's only one of those, so it gains nothing from that. It runs on several cores, but if one spin has only a few hundred words, much of the work may be in as few as four jobs.
 
+If few of one spin's doubles have a weight, as in a lattice model, `apply` follows just those. In a chain of 14 spinless fermions in 28 orbitals, the repulsion between neighbors adds less than half to the time that the hops between them take.
+
 An operator keeps the weights and lists of each spin's moves, and `apply` takes some scratch space for each core. For the first two rows, all that is under 30 MB. Three things can take much more:
 
 - The weights take up to 200 MB for 64 unlabeled orbitals, however few electrons there are.
@@ -210,6 +212,7 @@ The plain version that the tests compare with keeps its electrons in a list.
 - Each method asks for a weight at most once, in one form, and never for a move that changes the label.
 - No matrix is stored. Making an operator for a large space allocates less than half of a vector, and what `apply` allocates grows no faster than the space.
 - Making and applying an operator takes at most ten times as long as following each move by itself would, plus a fixed allowance. [test/time.sh](test/time.sh) checks that on about 400 spaces, with up to 64 orbitals and 256 labels.
+- With electrons of one spin, 27 weighted doubles make `apply` take at most three times as long as the hops between neighbors do alone. [test/few_doubles.sh](test/few_doubles.sh) checks that on drawn doubles with and without stays, in 24 and 32 orbitals. [slow/few_doubles.sh](slow/few_doubles.sh) does so with 14 electrons in 28, and takes minutes, so run it by hand.
 - The densities, `one`, `two` and the spin are the plain version's, for every form of a move, and between different labels. They're the same in unlabeled orbitals, and the sum of weight times density is the bra's product with an applied operator. Those tests use whole numbers, and ask for exact densities.
 - A move that can never be made has exactly 0, even if every amplitude is NaN. A move also has 0 if it names an orbital outside the space, or if a space is empty.
 - [test/large_densities.sh](test/large_densities.sh) checks an optimized build's densities and spin on large spaces, and that they have the same bits on 1, 3 and 7 cores.

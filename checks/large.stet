@@ -13,8 +13,9 @@ import /src/operator { Methods }
 
 part large_densities
 
-// Whole numbers are small, so that nothing is rounded and the answers are exact.
-type Numbers = whole | fractional
+// Whole numbers are small, so that nothing is rounded and the answers are exact. Sparse ones are
+// fractions too, but only the 36 doubles of each spin among four of the orbitals have a weight.
+type Numbers = whole | fractional | sparse
 
 // An item of the output, and the sum of the sizes of its terms.
 data Sum { value: F64 = 0.0, size: F64 = 0.0 }
@@ -76,9 +77,10 @@ fn expect_each_method() {
     reached.add("{if methods.is_tall { "tall" } else { "general" }}, {side}")
     if methods.listing_limit == 0 { reached.add("in place") }
     if methods.listing_limit >= max(shape.up, shape.down).pow(2) { reached.add("listed") }
+    if methods.sparse_limits.all(limit => limit >= 36) { reached.add("sparse") }
   }
 
-  if reached.size != 6 { stop("the shapes reach only {reached.keys()}") }
+  if reached.size != 7 { stop("the shapes reach only {reached.keys()}") }
 }
 
 fn each_space(effort: Int, visit: fn(Orbitals, Space)) {
@@ -105,7 +107,9 @@ fn each_space(effort: Int, visit: fn(Orbitals, Space)) {
   }
 }
 
-fn hash_of_output(space: Space) -> u64 { hash_of(applied(space, :fractional, has_stays: true)) }
+fn hash_of_output(space: Space) -> u64 {
+  hash_of(Numbers.all.flat_map(numbers => applied(space, numbers, has_stays: true)))
+}
 
 fn hash_of(items: [F64]) -> u64 {
   var hash: u64 = 0
@@ -208,6 +212,10 @@ fn Numbers.vector(self, size: Size) -> List<F64> {
 }
 
 inline fn Numbers.weight_of(self, move: Move) -> F64 {
+  if self is :sparse and move is :double(a, b) and a.spin == b.spin {
+    if not [a.from, a.to, b.from, b.to].all(orbital => orbital is 1 | 3 | 9 | 11) { return 0.0 }
+  }
+
   whole = match move {
     :single(hop) => F64(code_of(hop) % 101 - 50)
     :double(first, second) => F64(code_of(first) * (code_of(second) + 7) % 211 - 105)

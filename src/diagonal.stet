@@ -3,19 +3,15 @@
 // That spin's other moves are made by its holes. To treat these so would mean adding up all of
 // their weights and taking back those of the empty orbitals, and an enormous one would swamp the
 // rest.
-import ./bits { Count, Word }
+import ./bits { Count }
 import ./moves { Hop, Move, Spin }
 import ./same_spin_weights { is_nearly_full }
 import ./space { Space }
+import ./stays { Stay, Stays }
 import ./symmetry { Label, Orbitals }
 
 // `column_totals[label][column]` is the total of the column's stays, for each of a space's blocks.
 pub type Diagonal { row_stays: Stays, column_totals: List<List<F64>> }
-
-// One spin's stays and pairs of stays, apart from those that have no weight.
-type Stays { items: List<Stay> = [] }
-
-data Stay { orbitals: Word, weight: F64 }
 
 // Returns none if no such move has a weight.
 pub fn Diagonal.new(
@@ -24,8 +20,8 @@ pub fn Diagonal.new(
   column_spin: Spin,
   weight: fn(Move) -> F64,
 ) -> Diagonal? {
-  row_stays = Stays.new(space.ranking.orbitals, space.up, row_spin, weight)
-  column_stays = Stays.new(space.ranking.orbitals, space.down, column_spin, weight)
+  row_stays = stays_of(space.ranking.orbitals, space.up, row_spin, weight)
+  column_stays = stays_of(space.ranking.orbitals, space.down, column_spin, weight)
   if row_stays.items.is_empty() and column_stays.items.is_empty() { return none }
   var column_totals = List.filled(space.blocks.size, List<F64>())
   for label, edit totals in column_totals {
@@ -38,7 +34,8 @@ pub fn Diagonal.new(
   Diagonal { row_stays, column_totals }
 }
 
-fn Stays.new(orbitals: Orbitals, electrons: Count, spin: Spin, weight: fn(Move) -> F64) -> Stays {
+// One spin's stays and pairs of stays, apart from those that have no weight.
+fn stays_of(orbitals: Orbitals, electrons: Count, spin: Spin, weight: fn(Move) -> F64) -> Stays {
   if not is_nearly_full(orbitals, electrons) { return Stays {} }
   var items = List<Stay>()
   for high in 0..orbitals.size {
@@ -50,15 +47,6 @@ fn Stays.new(orbitals: Orbitals, electrons: Count, spin: Spin, weight: fn(Move) 
   }
 
   Stays { items: items.filter(stay => stay.weight != 0.0) }
-}
-
-fn Stays.total(self, word: Word) -> F64 {
-  var total = 0.0
-  for stay in @items {
-    if stay.orbitals & ~word == 0 { total += stay.weight }
-  }
-
-  total
 }
 
 // Adds to `output`, which holds whole rows of one block, from `first_row` on. `input` has the same

@@ -8,8 +8,9 @@ import ./diagonal { Diagonal }
 import ./mixed_spin { MixedSpin }
 import ./moves { Hop, Move, Spin }
 import ./same_spin { Tiles }
-import ./same_spin_weights { Weights }
+import ./same_spin_weights { Weights, sparse_limit }
 import ./space { Space }
+import ./sparse_doubles { Double, SparseDoubles }
 import ./symmetry { Label }
 import ./tall_mixed_spin { TallMixedSpin }
 import ./tiles { panel_width }
@@ -32,8 +33,10 @@ pub type Operator {
   original: Space?,
   row_weights: Weights?,
   row_tiles: List<Tiles>,
+  row_doubles: SparseDoubles?,
   column_weights: Weights?,
   column_tiles: List<Tiles>,
+  column_doubles: SparseDoubles?,
   diagonal: Diagonal?,
   mixed: Mixed,
 }
@@ -43,8 +46,9 @@ type Mixed = general(MixedSpin) | tall(TallMixedSpin)
 
 // The choices that depend on a space's size. They're made apart from the rest, so that tests can
 // try each of them on a small space. The rows' tiles are listed if they have at most
-// `listing_limit` members for each row. The tall method needs an electron of each spin.
-pub data Methods { swaps_spins: Bool, listing_limit: Int, is_tall: Bool }
+// `listing_limit` members for each row. The tall method needs an electron of each spin. A spin's
+// doubles are followed one at a time if no more have a weight than its item of `sparse_limits`.
+pub data Methods { swaps_spins: Bool, listing_limit: Int, is_tall: Bool, sparse_limits: [Int; 2] }
 
 pub data WrongSize { expected: Int, input: Size, output: Size }
 
@@ -68,6 +72,7 @@ pub fn Operator.with_stays(space: Space, weight: fn(Move) -> F64) -> Operator {
 }
 
 pub fn Methods.fastest(space: Space) -> Methods {
+  orbitals = space.ranking.orbitals
   swapped = space.with_spins_swapped()
   swaps_spins = swapped.row_count() / 4 > space.row_count()
   by_rows = if swaps_spins { swapped } else { space }
@@ -75,6 +80,7 @@ pub fn Methods.fastest(space: Space) -> Methods {
     swaps_spins,
     listing_limit: same_spin.listing_limit(by_rows),
     is_tall: tall_mixed_spin.suits(by_rows),
+    sparse_limits: [sparse_limit(orbitals, space.up), sparse_limit(orbitals, space.down)],
   }
 }
 
@@ -87,9 +93,9 @@ fn Operator.using(methods: Methods, given: Space, weight: fn(Move) -> F64) -> Op
     (:up, :down)
   }
 
-  orbitals = space.ranking.orbitals
-  row_weights = Weights.new(orbitals, space.up, row_spin, weight)
-  column_weights = Weights.new(orbitals, space.down, column_spin, weight)
+  (row_weights, row_doubles) = weigh_one_spin(methods, space, row_spin, weight)
+  (column_weights, column_doubles) =
+    weigh_one_spin(methods, space.with_spins_swapped(), column_spin, weight)
   var row_tiles = List<Tiles>(), column_tiles = List<Tiles>()
   if row_weights is some(weights) and same_spin.members_per_row(weights) <= methods.listing_limit {
     row_tiles = same_spin.list_tiles(space, weights)
@@ -110,11 +116,26 @@ fn Operator.using(methods: Methods, given: Space, weight: fn(Move) -> F64) -> Op
     original,
     row_weights,
     row_tiles,
+    row_doubles,
     column_weights,
     column_tiles,
+    column_doubles,
     diagonal,
     mixed,
   }
+}
+
+// The caller's `spin` is the up spin of `space`.
+fn weigh_one_spin(
+  methods: Methods,
+  space: Space,
+  spin: Spin,
+  weight: fn(Move) -> F64,
+) -> (Weights?, SparseDoubles?) {
+  var sparse = List<Double>()
+  limit = methods.sparse_limits[Int(spin)]
+  weights = Weights.new(space.ranking.orbitals, space.up, spin, limit, edit sparse, weight)
+  (weights, SparseDoubles.new(space, sparse))
 }
 
 fn Mixed.new(space: Space, is_tall: Bool, weight: fn(Hop, Hop) -> F64) -> Mixed {
@@ -157,6 +178,16 @@ fn Operator.multiply(self, input: [F64], edit output: [F64]) {
         same_rows,
         edit rows,
       )
+    }
+
+    if @row_doubles is some(doubles) {
+      doubles.add(label, first_row, block.columns, input[block.start..block.end()], edit rows)
+    }
+
+    if @column_doubles is some(doubles) {
+      same_spin.each_band(block.columns, 1.0, same_rows, edit rows, (panel, edit sums) => {
+        doubles.add(label ^ @space.label, 0, panel_width, panel, edit sums)
+      })
     }
 
     if @diagonal is some(stays) { stays.add(@space, label, first_row, same_rows, edit rows) }

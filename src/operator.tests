@@ -91,7 +91,11 @@ fn all_methods(space: Space) -> List<Methods> {
   var all = List<Methods>()
   for swaps_spins in [false, true] {
     for listing_limit in [0, Int.max_value()] {
-      for is_tall in [false, true] { all.push(Methods { swaps_spins, listing_limit, is_tall }) }
+      for is_tall in [false, true] {
+        for limit in [0, Int.max_value()] {
+          all.push(Methods { swaps_spins, listing_limit, is_tall, sparse_limits: [limit, limit] })
+        }
+      }
     }
   }
 
@@ -106,12 +110,14 @@ fn any_filling(labels: [Label; 7]) -> Space {
 }
 
 test "an operator uses the methods that it's given" {
-  space = Space.new(Orbitals.unlabeled(4), 2, 1)
-  methods = all_methods(space)[each(0..8)]
+  space = Space.new(Orbitals.unlabeled(4), 2, 2)
+  methods = all_methods(space)[each(0..16)]
   operator = Operator.using(methods, space, _ => 1.0)
   expect (operator.original is not none) == methods.swaps_spins
   expect operator.row_tiles.is_empty() == (methods.listing_limit == 0)
   expect (operator.mixed is :tall(_)) == methods.is_tall
+  expect (operator.row_doubles is none) == (methods.sparse_limits[0] == 0)
+  expect (operator.column_doubles is none) == (methods.sparse_limits[1] == 0)
 }
 
 fn expect_plain_result_by_all_methods(space: Space, input: [F64], weight: fn(Move) -> F64) {

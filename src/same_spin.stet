@@ -6,7 +6,7 @@
 import parallel
 import ./bits { Word }
 import ./panels { lanes }
-import ./same_spin_weights { Weights }
+import ./same_spin_weights { Weights, pairs_among }
 import ./space { Block, Space }
 import ./symmetry { Label }
 import ./tiles { Member, Strip, max_depth, panel_width }
@@ -35,8 +35,7 @@ pub fn listing_limit(space: Space) -> Int {
 }
 
 pub fn members_per_row(weights: Weights) -> Int {
-  pairs = weights.particles * (weights.particles - 1) / 2
-  if weights.lifted == 1 { weights.particles } else { pairs }
+  if weights.lifted == 1 { weights.particles } else { pairs_among(weights.particles) }
 }
 
 // Lists the tiles of each block.
@@ -209,13 +208,27 @@ pub fn Tiles.move_within_rows(
   input: [F64],
   edit output: [F64],
 ) {
+  each_band(columns, weights.divisor, input, edit output, (panel, edit sums) => {
+    @add(weights, panel, edit sums)
+  })
+}
+
+// Copies each band of rows to a panel that has `panel_width` lanes for each column. The sums that
+// `add` makes from that are divided, and added to the same rows of the output.
+pub inline fn each_band(
+  columns: Size,
+  divisor: F64,
+  input: [F64],
+  edit output: [F64],
+  add: fn([F64], edit [F64]),
+) {
   var panel = List.filled(columns * panel_width, 0.0)
   var sums = List.filled(columns * panel_width, 0.0)
   for band in 0..input.size.ceil_div(panel.size) {
     if band > 0 { sums.fill(0.0) }
     copy_rows(input.chunk_up_to(band, panel.size), columns, edit panel)
-    @add(weights, panel, edit sums)
-    add_rows(sums, weights.divisor, columns, edit output.chunk_up_to(band, panel.size))
+    add(panel, edit sums)
+    add_rows(sums, divisor, columns, edit output.chunk_up_to(band, panel.size))
   }
 }
 

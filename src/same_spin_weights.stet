@@ -4,7 +4,13 @@
 // are the electrons, unless the spin has far fewer holes, which are then cheaper to move.
 import ./bits { Count, Orbital, Word }
 import ./moves { Hop, Move, Spin }
+import ./sparse_doubles { Double }
 import ./symmetry { Label, Orbitals }
+
+// For each word, SparseDoubles takes about as long as this many of a tile's weights do, and this
+// many more for each double.
+const sparse_word_cost = 200
+const sparse_double_cost = 4
 
 // XOR with `flip` turns a word into its particles, and back. There's a table for each label that a
 // place can have, and its weights are all `divisor` times too large.
@@ -21,32 +27,62 @@ pub fn is_nearly_full(orbitals: Orbitals, electrons: Count) -> Bool {
   0 < 2 * (orbitals.size - electrons) < electrons
 }
 
-// Returns none if the spin has no move that has a weight. If it's nearly full, the moves in which
-// every electron stays are left to Diagonal.
+fn particle_count(orbitals: Orbitals, electrons: Count) -> Count {
+  if is_nearly_full(orbitals, electrons) { orbitals.size - electrons } else { electrons }
+}
+
+// The most doubles of a spin that are quicker to follow one at a time than to apply in tiles.
+pub fn sparse_limit(orbitals: Orbitals, electrons: Count) -> Int {
+  particles = particle_count(orbitals, electrons)
+  if particles < 2 { return 0 }
+
+  // Any two particles can go to any two orbitals that are then free, if those have their label.
+  moves = pairs_among(particles) * pairs_among(orbitals.size - particles + 2)
+  matching = places_of(orbitals, 2).sum(places => places.size.pow(2))
+  tile_cost = moves * matching / pairs_among(orbitals.size).pow(2)
+  max(tile_cost - sparse_word_cost, 0) / sparse_double_cost
+}
+
+pub fn pairs_among(count: Size) -> Size { count * (count - 1) / 2 }
+
+// Returns none if no weight is left for the tables. If at most `most_sparse` doubles have a weight,
+// they're added to `sparse` instead. If the spin is nearly full, the moves in which every electron
+// stays are left to Diagonal.
 pub fn Weights.new(
   orbitals: Orbitals,
   electrons: Count,
   spin: Spin,
+  most_sparse: Int,
+  edit sparse: List<Double>,
   weight: fn(Move) -> F64,
 ) -> Weights? {
   if electrons == 0 { return none }
-  holes = orbitals.size - electrons
   moves_holes = is_nearly_full(orbitals, electrons)
-  (particles, flip) = if moves_holes {
-    (holes, bits.below(orbitals.size))
-  } else {
-    (electrons, Word(0))
-  }
+  particles = particle_count(orbitals, electrons)
+  flip = if moves_holes { bits.below(orbitals.size) } else { Word(0) }
 
-  var tables = [List<Table>(), List<Table>()]
+  var tables = [List<Table>(), List<Table>()], weighted = List<Double>()
   for lifted in 1..=min(electrons, 2) {
     tables[lifted - 1] = tables_of(orbitals, lifted, (from, to) => {
-      if not moves_holes { return weigh(from, to, spin, weight) }
-      if from == to { 0.0 } else { weigh(to, from, spin, weight) }
+      if moves_holes and from == to { return 0.0 }
+      (emptied, filled) = if moves_holes { (to, from) } else { (from, to) }
+      weigh(emptied, filled, spin, move => {
+        answer = weight(move)
+        if weighted.size <= most_sparse and answer != 0.0 and move is :double(first, second) {
+          weighted.push(Double { first, second, weight: answer })
+        }
+
+        answer
+      })
     })
   }
 
   var singles = replace(edit tables[0], []), doubles = replace(edit tables[1], [])
+  if weighted.size <= most_sparse {
+    sparse.append(weighted)
+    for edit table in doubles { table.items.fill(0.0) }
+  }
+
   if moves_holes { restate_for_holes(orbitals, edit singles, doubles) }
   if particles < 2 or are_zero(doubles) {
     if are_zero(singles) { return none }
@@ -67,7 +103,8 @@ pub fn Weights.new(
   Weights { particles, lifted: 2, flip, tables: doubles, divisor }
 }
 
-fn tables_of(orbitals: Orbitals, lifted: Count, weight: fn(Word, Word) -> F64) -> List<Table> {
+// Returns a list for each label.
+fn places_of(orbitals: Orbitals, lifted: Count) -> List<List<Place>> {
   var places = List.filled(orbitals.label_limit(), List<Place>())
   for high in 0..orbitals.size {
     if lifted == 1 {
@@ -88,7 +125,11 @@ fn tables_of(orbitals: Orbitals, lifted: Count, weight: fn(Word, Word) -> F64) -
     }
   }
 
-  places.map(own => Table {
+  places
+}
+
+fn tables_of(orbitals: Orbitals, lifted: Count, weight: fn(Word, Word) -> F64) -> List<Table> {
+  places_of(orbitals, lifted).map(own => Table {
     places: own,
     items: List.filled_by(
       own.size * own.size,

@@ -1,0 +1,81 @@
+// Applies a short list of one spin's doubles, by following each one by itself. A tile takes as long
+// for a few weights as for all of them, and this takes no time for a double that isn't listed.
+import ./bits { Word }
+import ./moves { Hop }
+import ./space { Space }
+import ./stays { Stay, Stays }
+import ./symmetry { Label }
+
+// Jumps are tested this many at a time, with a bit of a word for each.
+const batch_size = 64
+
+pub data Double { first: Hop, second: Hop, weight: F64 }
+
+// The doubles' spin is the up spin of `space`.
+pub type SparseDoubles { space: Space, jumps: List<Jump> }
+
+// The doubles that change the orbitals in `ends`, and fill those in `to`. They differ only in their
+// stays. The sign flips for each electron of the word that they lead to that's in `passed`.
+type Jump { ends: Word, to: Word, passed: Word, stays: Stays = Stays {} }
+
+// Returns none if there are no doubles.
+pub fn SparseDoubles.new(space: Space, doubles: [Double]) -> SparseDoubles? {
+  if doubles.is_empty() { return none }
+  var jumps = Map<(Word, Word), Jump>()
+  for Double { first, second, weight } in doubles {
+    ends = ends_of(first) | ends_of(second)
+    occupied = bits.only(first.to) | bits.only(second.to)
+    passed = bits.between(first.from, first.to) ^ bits.between(second.from, second.to)
+    to = occupied & ends
+    edit jump = jumps.get_or_insert((ends, to), Jump { ends, to, passed })
+
+    // The first hop passes the second's electron where that starts, and not where it ends.
+    sign = if bits.passes_odd(ends_of(second), first.from, first.to) { -1.0 } else { 1.0 }
+    jump.stays.items.push(Stay { orbitals: occupied & ~ends, weight: sign * weight })
+  }
+
+  SparseDoubles { space, jumps: jumps.values() }
+}
+
+// A stay has none.
+fn ends_of(hop: Hop) -> Word { bits.only(hop.from) ^ bits.only(hop.to) }
+
+// `input` has a row of `width` amplitudes for each word that has the label. This adds to `output`,
+// which has some of those rows, from `first_row` on.
+pub simd fn SparseDoubles.add(
+  self,
+  label: Label,
+  first_row: Size,
+  width: Size,
+  input: [F64],
+  edit output: [F64],
+) {
+  claim never allocates
+
+  var next: Word? = @space.ranking.word_at(@space.up, label, first_row)
+  for row in 0..output.size / width {
+    word = next else panic("each row has a word")
+    @each_source(word, (source, weight) => {
+      amplitudes = input.chunk(source, width)
+      for column, edit item in output.chunk(row, width) { item += weight * amplitudes[column] }
+    })
+
+    next = @space.ranking.next(word)
+  }
+}
+
+// Visits each row that leads to a word, with its doubles' total weight times their sign.
+inline fn SparseDoubles.each_source(self, word: Word, visit: fn(Size, F64)) {
+  for batch in @jumps.chunks(batch_size) {
+    // Nothing could predict which jumps lead to a word, so they're picked without a branch.
+    var found: Word = 0
+    for at, jump in batch { found |= Word(Int(word & jump.ends == jump.to)) << at }
+    for at in bits.ascending(found) {
+      jump = batch[at]
+      weight = jump.stays.total(word)
+      if weight == 0.0 { continue }
+      sign = F64(1 - 2 * ((word & jump.passed).count_ones() % 2))
+      visit(@space.quick_row_of(word ^ jump.ends), sign * weight)
+    }
+  }
+}
