@@ -322,6 +322,56 @@ test "an enormous weight costs no precision where its move doesn't lead" {
   }
 }
 
+// A vector that's 0 except at these arrangements.
+fn vector_of(space: Space, items: [(Arrangement, F64)]) -> List<F64> {
+  var vector = List.filled(space.size, 0.0)
+  for (arrangement, item) in items {
+    vector[space.index_of(arrangement) else panic("it's in the space")] = item
+  }
+
+  vector
+}
+
+fn expect_close(output: [F64], expected: [F64]) {
+  for at, item in output {
+    expect (item - expected[at]).abs() <= 4.0 * F64.epsilon() * expected[at].abs()
+  }
+}
+
+// For each spin, the hop from 0 to `to` has 0.3, and has `penalty` beside a stay just above `to`.
+fn penalized_hop(space: Space, to: Int, penalty: F64) -> Operator {
+  var weights = Map<Move, F64>()
+  for spin in Spin.all {
+    hop = Hop { spin, from: 0, to }
+    weights[:single(hop)] = 0.3
+    weights[:double(hop, Hop { spin, from: to + 1, to: to + 1 })] = penalty
+  }
+
+  Operator.with_stays(space, move => weights.get(move) else 0.0)
+}
+
+test "a penalty on a hop beside a stay counts only where the stay's orbital is occupied" {
+  space = Space.new(Orbitals.unlabeled(7), 5, 0)
+  penalty = each(1e6, 1e12, 1e16, 1e308)
+  (start, end, item) = each((0b001_1111, 0b011_1110, 0.3), (0b100_1111, 0b110_1110, -0.3 - penalty))
+  input = vector_of(space, [(Arrangement { up: u64(start), down: 0 }, 1.0)])
+  expect_close(
+    applied(penalized_hop(space, 5, penalty), input),
+    vector_of(space, [(Arrangement { up: u64(end), down: 0 }, item)]),
+  )
+}
+
+test "a penalty on an empty orbital leaves a hop alone when both spins are nearly full" {
+  space = Space.new(Orbitals.unlabeled(10), 7, 7)
+  (start, end) = (u64(0b00_0111_1111), u64(0b01_0111_1110))
+  input = vector_of(space, [(Arrangement { up: start, down: start }, 1.0)])
+  ends = [Arrangement { up: end, down: start }, Arrangement { up: start, down: end }]
+  expect_close(
+    applied(penalized_hop(space, 8, 1e16), input),
+    vector_of(space, ends.map(arrangement => (arrangement, 0.3))),
+  )
+}
+
 // Eight orbitals have a bit of the label each, so the label says whether they're full or empty.
 test "a space that its label keeps small is quick, however many words have other labels" {
   labels =
