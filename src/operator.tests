@@ -300,15 +300,6 @@ test "with fractional weights, every method is within rounding of the plain vers
   expect_rounded_result(space, move => fractional_weight(move, 6))
 }
 
-// The notes allow an enormous weight for such a move to cost precision elsewhere.
-fn is_hop_beside_stay_of_nearly_full_spin(space: Space, move: Move) -> Bool {
-  :double(first, second) = move else return false
-  electrons = if first.spin is :up { space.up } else { space.down }
-  first.spin == second.spin
-    and first.is_stay() != second.is_stay()
-    and 3 * electrons > 2 * space.ranking.orbitals.size
-}
-
 test "an enormous weight costs no precision where its move doesn't lead" {
   space = any_filling(each([0, 0, 0, 0, 0, 0, 0], [0, 1, 2, 0, 1, 0, 5]))
 
@@ -316,10 +307,29 @@ test "an enormous weight costs no precision where its move doesn't lead" {
   for (weighs_stays, weighs_others) in [(false, true), (true, false), (true, true)] {
     expect_rounded_result(space, move => {
       is_weighed = if move.has_stay() { weighs_stays } else { weighs_others }
-      if not is_weighed or is_hop_beside_stay_of_nearly_full_spin(space, move) { return 0.0 }
+      if not is_weighed { return 0.0 }
       fractional_weight(move, 7) * (1.5).pow(scrambled_weight(move, 8))
     })
   }
+}
+
+// About this many of every 256 moves are picked.
+fn is_picked(move: Move, share: u8, seed: u64) -> Bool {
+  (scrambled_weight(move, seed) + 100.0) / 201.0 < F64(share) / 256.0
+}
+
+test "rounding is relative to an item's own terms, however many weights are larger and by how much" (
+  larger_share: u8,
+  zero_share: u8,
+  seed: u64,
+) {
+  (orbital_count, ups, downs) = each((5, 3, 2), (7, 5, 0), (7, 1, 6), (10, 0, 7))
+  var rng = random.new(Int(seed >> 1))
+  factor = (2.0).powi(rng.below(each(12, 900)))
+  expect_rounded_result(Space.new(Orbitals.unlabeled(orbital_count), ups, downs), move => {
+    if is_picked(move, zero_share, seed ^ 1) { return 0.0 }
+    fractional_weight(move, seed) * if is_picked(move, larger_share, ~seed) { factor } else { 1.0 }
+  })
 }
 
 // A vector that's 0 except at these arrangements.
