@@ -144,6 +144,8 @@ These are from four cores of an AMD EPYC with AVX-512, with a weight for every m
 
 If few of one spin's doubles have a weight, as in a lattice model, `apply` follows just those. In a chain of 14 spinless fermions in 28 orbitals, the repulsion between neighbors adds less than half to the time that the hops between them take.
 
+If a spin fills over two thirds of the orbitals, a hop beside a stay of that spin is also followed by itself when it far outweighs the hop's other weights, so that it can't round them away. A few penalties cost little. If most hops have such a stay, as when weights are spread evenly over six or more powers of ten, that spin's moves can take up to twice as long.
+
 An operator keeps the weights and lists of each spin's moves, and `apply` takes some scratch space for each core. For the first two rows, all that is under 30 MB. Three things can take much more:
 
 - The weights take up to 200 MB for 64 unlabeled orbitals, however few electrons there are.
@@ -207,7 +209,7 @@ The plain version that the tests compare with keeps its electrons in a list.
 - `each` and `each_move` stop at your closure's first failure.
 - `after`, the densities and the spin don't panic, and nor does making orbitals, a space or an operator.
 - `apply` doesn't panic, and gives the plain version's numbers. Every combination of its methods is forced on small spaces, and the kernel for each size of tile is given a tile of that size, so moving a threshold leaves none of them untested. The demo's energies match a separate calculation.
-- With whole numbers, those tests ask for exact answers. With fractional ones, an item may be off by 16 × `F64.epsilon()` × the sum of its terms' sizes. That's what the tests allow, and isn't a bound for all weights: [NOTES.md](NOTES.md) has the exceptions.
+- With whole numbers, those tests ask for exact answers. With fractional ones, an item may be off by 16 × `F64.epsilon()` × the sum of its terms' sizes. They ask that however full a spin is, and however large the weights are of the moves that don't lead to the item.
 - On large spaces, [test/large.sh](test/large.sh) checks every item of an optimized build's output against `each_move`, and fails if its spaces no longer reach each method. It also checks that `apply` gives the same bits on 1, 2, 3 and 7 cores. It tries only the vector instructions that the machine would use, so on one with AVX-512, `test/large.sh --no-avx512` tries the narrower ones.
 - Each method asks for a weight at most once, in one form, and never for a move that changes the label.
 - No matrix is stored. Making an operator for a large space allocates less than half of a vector, and what `apply` allocates grows no faster than the space.

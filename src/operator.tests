@@ -323,8 +323,10 @@ test "rounding is relative to an item's own terms, however many weights are larg
   zero_share: u8,
   seed: u64,
 ) {
-  (orbital_count, ups, downs) = each((5, 3, 2), (7, 5, 0), (7, 1, 6), (10, 0, 7))
+  set_time_limit(120s)
   var rng = random.new(Int(seed >> 1))
+  shapes = [(5, 3, 2), (7, 5, 0), (7, 1, 6), (10, 0, 7), (11, 8, 0)]
+  (orbital_count, ups, downs) = shapes[rng.below(shapes.size)]
   factor = (2.0).powi(rng.below(each(12, 900)))
   expect_rounded_result(Space.new(Orbitals.unlabeled(orbital_count), ups, downs), move => {
     if is_picked(move, zero_share, seed ^ 1) { return 0.0 }

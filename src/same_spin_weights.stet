@@ -12,6 +12,10 @@ import ./symmetry { Label, Orbitals }
 const sparse_word_cost = 200
 const sparse_double_cost = 4
 
+// What holes take back from a hop's weight may be about this many times what's left. A larger ratio
+// would round more, and a smaller one would send ordinary weights the slower way.
+const max_taken_back = 8.0
+
 // XOR with `flip` turns a word into its particles, and back. There's a table for each label that a
 // place can have, and its weights are all `divisor` times too large.
 pub data Weights { particles: Count, lifted: Count, flip: Word, tables: List<Table>, divisor: F64 }
@@ -46,8 +50,8 @@ pub fn sparse_limit(orbitals: Orbitals, electrons: Count) -> Int {
 pub fn pairs_among(count: Size) -> Size { count * (count - 1) / 2 }
 
 // Returns none if no weight is left for the tables. If at most `most_sparse` doubles have a weight,
-// they're added to `sparse` instead. If the spin is nearly full, the moves in which every electron
-// stays are left to Diagonal.
+// they're added to `sparse` instead. If the spin is nearly full, so are its outliers, and the moves
+// in which every electron stays are left to Diagonal.
 pub fn Weights.new(
   orbitals: Orbitals,
   electrons: Count,
@@ -83,7 +87,10 @@ pub fn Weights.new(
     for edit table in doubles { table.items.fill(0.0) }
   }
 
-  if moves_holes { restate_for_holes(orbitals, edit singles, doubles) }
+  if moves_holes {
+    sparse.append(restate_for_holes(orbitals, particles, spin, edit singles, edit doubles))
+  }
+
   if particles < 2 or are_zero(doubles) {
     if are_zero(singles) { return none }
     return Weights { particles, lifted: 1, flip, tables: singles, divisor: 1.0 }
@@ -150,18 +157,63 @@ fn weigh(from: Word, to: Word, spin: Spin, weight: fn(Move) -> F64) -> F64 {
 }
 
 // An electron stays wherever a hole doesn't. So each single takes on the weights of all its stays,
-// and the doubles take back those that are holes.
-fn restate_for_holes(orbitals: Orbitals, edit singles: [Table], doubles: [Table]) {
+// and the doubles take back those that are holes. An outlier is so large that this would swamp the
+// hop's other weights, so those are removed from the doubles, and returned.
+fn restate_for_holes(
+  orbitals: Orbitals,
+  holes: Count,
+  spin: Spin,
+  edit singles: [Table],
+  edit doubles: [Table],
+) -> List<Double> {
   before = copy singles
+  var outliers = List<Double>(), stays = List<HopStay>()
   each_single(before, (from, to, label, at) => {
-    var total = before[label].items[at]
-    each_other(orbitals, from | to, stay => {
-      found = with_stay(orbitals, doubles, from, to, stay)
-      total += found.sign * doubles[found.label].items[found.at]
+    stays.clear()
+    each_other(orbitals, from | to, orbital => {
+      entry = with_stay(orbitals, doubles, from, to, orbital)
+      stays.push(HopStay {
+        orbital,
+        entry,
+        weight: entry.sign * doubles[entry.label].items[entry.at],
+      })
     })
 
-    singles[label].items[at] = 0.0 - total
+    // The electron goes the opposite way to the hole.
+    hop = Hop { spin, from: to.trailing_zeros(), to: from.trailing_zeros() }
+    own = before[label].items[at]
+    kept = put_outliers_last(own, holes - 1, edit stays)
+    for HopStay { orbital, entry, weight } in stays[kept..] {
+      outliers.push(Double { first: hop, second: Hop { spin, from: orbital, to: orbital }, weight })
+      doubles[entry.label].items[entry.at] = 0.0
+    }
+
+    singles[label].items[at] = 0.0 - own - stays[..kept].sum(stay => stay.weight)
   })
+
+  outliers
+}
+
+// The double that a hop makes with a stay in `orbital`.
+data HopStay { orbital: Orbital, entry: Entry, weight: F64 }
+
+// Returns how many of a hop's stays aren't outliers. `own` is the weight of its single, and
+// wherever it can be made, `empty` of the stays have no electron.
+fn put_outliers_last(own: F64, empty: Count, edit stays: [HopStay]) -> Size {
+  // Least is left when the empty ones are the largest.
+  occupied = stays.size - empty
+  for last in reverse occupied..stays.size {
+    largest = stays[..last + 1].find_max_by(stay => stay.weight.abs()) else panic("there's a stay")
+    stays.swap(largest, last)
+  }
+
+  var room = own.abs() + stays[..occupied].sum(stay => stay.weight.abs())
+  for at in occupied..stays.size {
+    room -= stays[at].weight.abs() / max_taken_back
+    if room < 0.0 { return at }
+  }
+
+  stays.size
 }
 
 // Visits the two places of each single, along with its table and where it is in that.

@@ -1,5 +1,6 @@
 // Applies a short list of one spin's doubles, by following each one by itself. A tile takes as long
 // for a few weights as for all of them, and this takes no time for a double that isn't listed.
+import masks
 import ./bits { Word }
 import ./moves { Hop }
 import ./space { Space }
@@ -12,11 +13,14 @@ const batch_size = 64
 pub data Double { first: Hop, second: Hop, weight: F64 }
 
 // The doubles' spin is the up spin of `space`.
-pub type SparseDoubles { space: Space, jumps: List<Jump> }
+pub type SparseDoubles { space: Space, jumps: List<Jump>, batches: List<Batch> }
 
 // The doubles that change the orbitals in `ends`, and fill those in `to`. They differ only in their
 // stays. The sign flips for each electron of the word that they lead to that's in `passed`.
 type Jump { ends: Word, to: Word, passed: Word, stays: Stays = Stays {} }
+
+// Some jumps' masks, side by side so that vectors can test them. No word matches an unused pair.
+data Batch { ends: [Word; batch_size] = [0; batch_size], to: [Word; batch_size] = [1; batch_size] }
 
 // Returns none if there are no doubles.
 pub fn SparseDoubles.new(space: Space, doubles: [Double]) -> SparseDoubles? {
@@ -34,7 +38,15 @@ pub fn SparseDoubles.new(space: Space, doubles: [Double]) -> SparseDoubles? {
     jump.stays.items.push(Stay { orbitals: occupied & ~ends, weight: sign * weight })
   }
 
-  SparseDoubles { space, jumps: jumps.values() }
+  SparseDoubles { space, jumps: jumps.values(), batches: batches_of(jumps.values()) }
+}
+
+fn batches_of(jumps: [Jump]) -> List<Batch> {
+  jumps.chunks(batch_size).map(chunk => {
+    var batch = Batch {}
+    for at, jump in chunk { (batch.ends[at], batch.to[at]) = (jump.ends, jump.to) }
+    batch
+  })
 }
 
 // A stay has none.
@@ -66,12 +78,11 @@ pub simd fn SparseDoubles.add(
 
 // Visits each row that leads to a word, with its doubles' total weight times their sign.
 inline fn SparseDoubles.each_source(self, word: Word, visit: fn(Size, F64)) {
-  for batch in @jumps.chunks(batch_size) {
+  for number, batch in @batches {
     // Nothing could predict which jumps lead to a word, so they're picked without a branch.
-    var found: Word = 0
-    for at, jump in batch { found |= Word(Int(word & jump.ends == jump.to)) << at }
+    found = masks.bitmask_x64(at => word & batch.ends[at] == batch.to[at])
     for at in bits.ascending(found) {
-      jump = batch[at]
+      jump = @jumps[number * batch_size + at]
       weight = jump.stays.total(word)
       if weight == 0.0 { continue }
       sign = F64(1 - 2 * ((word & jump.passed).count_ones() % 2))
