@@ -485,3 +485,25 @@ test "making an operator for a large space allocates less than half of a vector"
   space = Space.new(Orbitals.labeled(labels), ups, downs)
   expect sim.bytes_allocated(() => { _ = Operator.with_stays(space, _ => 1.0) }) < 4 * space.size
 }
+
+const lowest_three = Arrangement { up: 0b111, down: 0b111 }
+
+test "one weight of 1e308 leaves every item finite and right" {
+  space = Space.new(Orbitals.unlabeled(6), 3, 3)
+  operator = Operator.with_stays(space, move => if move == :double(up(0, 3), up(1, 4)) {
+    1e308
+  } else {
+    1.0
+  })
+
+  output = applied(operator, vector_of(space, [(lowest_three, 1.0)]))
+  expect_close([output[try space.index_of(Arrangement { up: 0b11100, down: 0b111 })]], [1e308])
+  expect output[try space.index_of(lowest_three)] == 21.0
+  expect [6.0, 1.0, 0.0].map(size => output.count(item => item.abs() == size)) == [18, 98, 282]
+}
+
+test "one amplitude of 1e308 leaves every item finite and right" {
+  space = Space.new(Orbitals.unlabeled(6), 3, 3)
+  output = applied(Operator.new(space, _ => 1.0), vector_of(space, [(lowest_three, 1e308)]))
+  expect [1e308, -1e308, 0.0].map(value => output.count(item => item == value)) == [69, 48, 283]
+}
