@@ -276,23 +276,38 @@ fn fractional_weight(move: Move, seed: u64) -> F64 {
   (0.75 + 0.25 * (whole + 0.1).sin()) * if whole < 0.0 { -1.0 } else { 1.0 }
 }
 
-// Each item may be off by a little of the terms that were added up for it, and by nothing else. The
-// amplitudes span 40 powers of ten, so this shows if a large one reaches the wrong item and is then
-// taken out again.
+// The amplitudes span 40 powers of ten, so this shows if a large one reaches the wrong item and is
+// then taken out again.
 fn expect_rounded_result(space: Space, weight: fn(Move) -> F64) {
   var rng = random.new(space.size)
   input = List.filled_by(space.size, _ => (rng.float() - 0.5) * (10.0).powi(rng.below(41) - 20))
+  expect count_rounded_items(space, input, weight) == space.size
+}
+
+// Each item may be off by a little of the terms that were added up for it, and by nothing else. It
+// may overflow only if the sizes of its weights or its terms do. Returns how many items may not.
+fn count_rounded_items(space: Space, input: [F64], weight: fn(Move) -> F64) -> Size {
   var sums = List.filled(space.size, 0.0), sizes = List.filled(space.size, 0.0)
   each_plain_term(space, input, true, weight, (target, term) => {
     sums[target] += term
     sizes[target] += term.abs()
   })
 
+  var weight_sizes = List.filled(space.size, 0.0)
+  each_plain_term(space, List.filled(space.size, 1.0), true, weight, (target, term) => {
+    weight_sizes[target] += term.abs()
+  })
+
+  finite =
+    List.filled_by(space.size, at => at).filter(at => max(sizes[at], weight_sizes[at]).is_finite())
   for methods in all_methods(space) {
-    for at, item in applied(Operator.using(methods, space, weight), input) {
-      expect (item - sums[at]).abs() <= 16.0 * F64.epsilon() * sizes[at]
+    output = applied(Operator.using(methods, space, weight), input)
+    for at in finite {
+      expect (output[at] - sums[at]).abs() <= 16.0 * F64.epsilon() * sizes[at]
     }
   }
+
+  finite.size
 }
 
 test "with fractional weights, every method is within rounding of the plain version" {
@@ -506,4 +521,68 @@ test "one amplitude of 1e308 leaves every item finite and right" {
   space = Space.new(Orbitals.unlabeled(6), 3, 3)
   output = applied(Operator.new(space, _ => 1.0), vector_of(space, [(lowest_three, 1e308)]))
   expect [1e308, -1e308, 0.0].map(value => output.count(item => item == value)) == [69, 48, 283]
+}
+
+// Each spin may be anything from empty to full, or one spin has three holes.
+fn drawn_space(edit rng: random.Rng) -> Space {
+  if rng.below(8) == 0 { return Space.new(Orbitals.unlabeled(10), 7, 0) }
+  size = 3 + rng.below(5)
+  downs = if size <= 5 { rng.below(size + 1) } else { [0, 1, size][rng.below(3)] }
+  Space.new(Orbitals.unlabeled(size), rng.below(size + 1), downs)
+}
+
+// Weights that share a hop may be added up before it's known which items that hop leads to.
+test "weights near the largest float overflow only the items that they add up in" (seed: Int) {
+  set_time_limit(120s)
+  var rng = random.new(seed)
+  (space, salt) = (drawn_space(edit rng), u64.wrap(seed))
+  size = space.ranking.orbitals.size
+  hop = Hop { spin: Spin.all[rng.below(2)], from: rng.below(size), to: rng.below(size) }
+  (shares_hop, share) = each((true, 64 + rng.below(192)), (false, 1 + rng.below(16)))
+  input = List.filled_by(space.size, _ => F64(rng.below(3) - 1) * rng.float())
+  _ = count_rounded_items(space, input, move => {
+    is_huge = is_picked(move, u8(share), ~salt) and (not shares_hop or plain.hops_of(move).has(hop))
+    fractional_weight(move, salt) * if is_huge { F64.max_value() } else { 1.0 }
+  })
+}
+
+test "amplitudes near the largest float overflow only the items that they add up in" (seed: Int) {
+  set_time_limit(120s)
+  var rng = random.new(seed)
+  (space, salt) = (drawn_space(edit rng), u64.wrap(seed))
+  var input = List.filled_by(space.size, _ => rng.float() - 0.5)
+  for _ in 0..=rng.below(3) {
+    input[rng.below(space.size)] = (2.0 * rng.float() - 1.0) * F64.max_value()
+  }
+
+  zero_share = u8(rng.below(256))
+  _ = count_rounded_items(space, input, move => {
+    if is_picked(move, zero_share, ~salt) { 0.0 } else { fractional_weight(move, salt) }
+  })
+}
+
+// With 64 electrons, a single is counted 63 times. With 5 holes, the stays in the other 4 are added
+// and taken back.
+test "a huge amplitude is carried by a single, however many times that's counted" {
+  (orbital_count, ups, to) = each((64, 64, 0), (12, 8, 8), (16, 11, 11))
+  (space, stay_weight) = (Space.new(Orbitals.unlabeled(orbital_count), ups, 0), each(0.0, 1.0, 2.0))
+  var input = List.filled(space.size, 0.0)
+  input[0] = (2.0).powi(1023)
+  expect_plain_result_by_all_methods(space, input, move => match move {
+    :single(hop) if hop == up(0, to) => 1.5
+    :double(hop, stay) if hop == up(0, to) and stay.is_stay() and stay.to > ups => stay_weight
+    :double(a, b) if a == up(0, 2) and b == up(1, 3) => 1.0  // This only brings in the doubles.
+    else => 0.0
+  })
+}
+
+test "weights and amplitudes that aren't finite aren't refused" {
+  (space, number) = (Space.new(Orbitals.unlabeled(10), 7, 1), each(F64.nan(), F64.infinity()))
+  for methods in all_methods(space) {
+    operator =
+      Operator.using(methods, space, move => if is_picked(move, 64, 1) { number } else { 1.0 })
+    for amplitude in [1.0, number] {
+      expect not applied(operator, List.filled(space.size, amplitude)).any(item => item.is_finite())
+    }
+  }
 }
