@@ -29,7 +29,8 @@
 - The two hops of a double must both be possible at the start, and can't share a slot. So an electron can't go to the slot that the other is leaving.
 - Each double is generated and weighed in one form. The up hop is first. If both have one spin, the first has the lower `from`, and unless one is a stay, the lower `to` as well.
 - A move and its reverse are weighed separately, so an operator needn't be symmetric. A move that changes the label is never weighed.
-- Weights and amplitudes aren't checked for being finite, so making an operator can't fail. One that's infinite, or near 1e308, can give NaN in items of the output that its move doesn't lead to, since some products with 0 are worked out and some are skipped. Some sums are up to 63 times too large until they're divided, so they overflow that much sooner.
+- Weights and amplitudes aren't checked for being finite, so making an operator can't fail. One that's infinite or NaN can give NaN in items of the output that its move doesn't lead to, since some products with 0 are worked out and some are skipped.
+- If all weights and amplitudes are finite, an item is right whenever the sizes of its own moves' weights add up to a finite number, and so do the sizes of its terms. Other items may overflow. Weights and terms that are smaller than 1e-300 may lose digits.
 - With 12 electrons of one spin in 24 unlabeled orbitals, or 14 in 28, weighing any 27 doubles beside the hops between neighbors makes `apply` take at most three times as long as those hops alone.
 - In `apply`, speed comes before memory, even when the scratch space is as large as a vector. `listing_limit` makes that choice.
 - A move's density is a sum over the ket's arrangements from which it leads into the bra's space: the ket's amplitude at the start, times the sign, times the bra's amplitude at the end. Neither vector is normalized.

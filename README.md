@@ -94,6 +94,12 @@ A Hamiltonian also depends on the electrons that don't move. `Operator.with_stay
 
     stet build demo/main.stet -o tmp/demo && tmp/demo
 
+## Very large and very small numbers
+
+An item of `apply`'s output has a term for each move that leads to it, and its rounding is relative to the sizes of those terms. So a huge penalty costs no precision where its move doesn't lead.
+
+If all weights and amplitudes are finite, an item is right whenever the sizes of its own moves' weights add up to a finite number, and so do the sizes of its terms. Other items may overflow, to infinity or NaN, and `apply` doesn't fail. **Weights and terms that are smaller than 1e-300 may lose digits,** or become 0. Weights and amplitudes aren't checked, and one that's infinite or NaN can spoil items that it doesn't lead to.
+
 ## Densities and spin
 
 A move's density is a sum over the ket's arrangements from which the move leads into the bra's space: the ket's amplitude at the start, times the sign, times the bra's amplitude at the end. It's exactly 0 if the move can never be made, or names an orbital outside the space.
