@@ -546,6 +546,18 @@ test "weights near the largest float overflow only the items that they add up in
   })
 }
 
+test "a hop whose stays of the other spin overflow spoils only the items that it leads to" {
+  (orbital_count, ups, downs) = each((6, 3, 3), (7, 2, 3), (9, 9, 4))
+  space = Space.new(Orbitals.unlabeled(orbital_count), ups, downs)
+  hop = Hop { spin: :down, from: each(0, 4), to: each(0, 5) }
+  finite = count_rounded_items(space, List.filled(space.size, 1.0), move => match move {
+    :double(stay, other) if stay.spin is :up and stay.is_stay() and other == hop => 1e308
+    else => 1.0
+  })
+
+  expect 0 < finite < space.size
+}
+
 test "amplitudes near the largest float overflow only the items that they add up in" (seed: Int) {
   set_time_limit(120s)
   var rng = random.new(seed)
