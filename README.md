@@ -102,7 +102,7 @@ If all weights and amplitudes are finite, an item is right whenever the sizes of
 
 ## Densities and spin
 
-A move's density is a sum over the ket's arrangements from which the move leads into the bra's space: the ket's amplitude at the start, times the sign, times the bra's amplitude at the end. It's exactly 0 if the move can never be made, or names an orbital outside the space.
+A move's density is a sum over the ket's arrangements from which the move leads into the bra's space: the ket's amplitude at the start, times the sign, times the bra's amplitude at the end. It's exactly 0 if the move can never be made, or names an orbital outside the space. **An orbital is always from 0 to 63,** however many the space has. Any other number, such as 64 or -1, isn't an `Orbital`, so giving it to `one` or `two`, or putting it in a `Hop`, panics in the caller.
 
 ```stet
 import chem/electrons { Densities, Hop, Orbitals, SingleDensities, Space, spin_squared }

@@ -1,4 +1,6 @@
 import math
+import sim
+import tasks
 import ./operator { Operator }
 import ./plain { down, up }
 import ./plain_density {
@@ -83,6 +85,18 @@ test "the highest of 64 orbitals has densities" {
   found = Pair.within(unlabeled(64, 1, 1), List.filled(4096, 1.0), counting(4096)).densities()
   expect found.of(:single(up(63, 0))) == 260_128.0
   expect found.of(:double(up(63, 0), down(0, 63))) == 4033.0
+}
+
+test "an orbital outside the space has 0, and a number that isn't from 0 to 63 panics" {
+  sim.allow_panics(1)
+  (number, expected): (Int, F64?) = each((2, some(0.0)), (63, some(0.0)), (64, none), (-1, none))
+  density: F64? = tasks.isolated(() => {
+    Pair.within(unlabeled(2, 1, 1), counting(4), counting(4)).densities().one(number, 0)
+  }) catch _ {
+    none
+  }
+
+  expect density == expected
 }
 
 fn Pair.expect_refusal(self, expected: DensityError, message: Str) {
