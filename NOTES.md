@@ -1,8 +1,5 @@
 # Notes
 
-## Open questions about the spec
-- Should spin-orbital numbers be able to flip a spin, as "0 to 5" or "0, 2 to 4, 5" would? The ticket that added them doesn't list those among the moves that have no answer, but SPEC.md says that every move preserves the electron count of each spin. So rule 1 is kept, and they have no answer.
-
 ## Rules that must always hold
 1. A move never changes how many electrons there are of either spin.
 2. A move's sign flips once for each occupied slot that it passes. A move followed by its reverse gets back to the start, with a positive sign.
@@ -23,7 +20,7 @@
 - A symmetry label has 8 bits.
 - An electron doesn't pass those of the other spin: all the up slots come before all the down slots. A program that interleaves the spins gives some arrangements the opposite sign.
 - Spin-orbital number 2p is the up slot of orbital p, and 2p + 1 is its down slot. "i to a" has the sign of c†(a) c(i), and "i, j to a, b" that of c†(a) c†(b) c(j) c(i), in the package's order of slots and not that of the numbers. Neither pair need be sorted, and i needn't have a's spin.
-- Numbers have no answer if a slot to be emptied is empty at the start, a slot to be filled is occupied at the start, a number appears twice or is outside 0 to 127, or a spin's electron count would change. So a stay has no answer.
+- Numbers have no answer if a slot to be emptied is empty at the start, a slot to be filled is occupied at the start, a number appears twice or is outside 0 to 127, or a spin's electron count would change. So a stay has no answer, and nor does a spin flip.
 - A space's arrangements are ordered by the label of the up word, then by that word as a number, and then by the down word.
 - A space whose label no arrangement has is empty, and isn't an error.
 - The two hops of a double must both be possible at the start, and can't share a slot. So an electron can't go to the slot that the other is leaving.
