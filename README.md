@@ -217,7 +217,7 @@ The plain version that the tests compare with keeps its electrons in a list.
 - `after`, the densities and the spin don't panic, and nor does making orbitals, a space or an operator.
 - `apply` doesn't panic, and gives the plain version's numbers. Every combination of its methods is forced on small spaces, and the kernel for each size of tile is given a tile of that size, so moving a threshold leaves none of them untested. The demo's energies match a separate calculation.
 - With whole numbers, those tests ask for exact answers. With fractional ones, an item may be off by 16 × `F64.epsilon()` × the sum of its terms' sizes. They ask that however full a spin is, and however large the weights are of the moves that don't lead to the item. They also draw weights and amplitudes near the largest float, and check each item that mustn't overflow.
-- On large spaces, [test/large.sh](test/large.sh) checks every item of an optimized build's output against `each_move`, and fails if its spaces no longer reach each method. It also checks that `apply` gives the same bits on 1, 2, 3 and 7 cores. It tries only the vector instructions that the machine would use, so on one with AVX-512, `test/large.sh --no-avx512` tries the narrower ones.
+- On large spaces, [test/large.sh](test/large.sh) checks every item of an optimized build's output against `each_move`, or a sample where the doubles are sparse, and fails if its spaces no longer reach each method. It also checks that `apply` gives the same bits on 1, 2, 3 and 7 cores. It tries only the vector instructions that the machine would use, so on one with AVX-512, `test/large.sh --no-avx512` tries the narrower ones.
 - Each method asks for a weight at most once, in one form, and never for a move that changes the label.
 - No matrix is stored. Making an operator for a large space allocates less than half of a vector, and what `apply` allocates grows no faster than the space.
 - Making and applying an operator takes at most ten times as long as following each move by itself would, plus a fixed allowance. [test/time.sh](test/time.sh) checks that on about 400 spaces, with up to 64 orbitals and 256 labels.

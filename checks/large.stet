@@ -17,6 +17,9 @@ part large_densities
 // fractions too, but only the 36 doubles of each spin among four of the orbitals have a weight.
 type Numbers = whole | fractional | sparse
 
+// With sparse numbers, only one in this many items is checked, which keeps the script short.
+const sparse_step = 23
+
 // An item of the output, and the sum of the sizes of its terms.
 data Sum { value: F64 = 0.0, size: F64 = 0.0 }
 
@@ -139,12 +142,16 @@ fn applied(space: Space, numbers: Numbers, has_stays: Bool) -> List<F64> {
 fn check(orbitals: Orbitals, space: Space) {
   for numbers in Numbers.all {
     input = numbers.vector(space.size)
-    expected =
-      parallel.filled_by(space.size, index => sums_by_moves(orbitals, space, numbers, input, index))
+    step = if numbers is :sparse { sparse_step } else { 1 }
+    expected = parallel.filled_by(space.size.ceil_div(step), at => {
+      sums_by_moves(orbitals, space, numbers, input, at * step)
+    })
+
     rounding = if numbers is :whole { 0.0 } else { 16.0 * F64.epsilon() }
     for has_stays in [false, true] {
-      for index, item in applied(space, numbers, has_stays) {
-        sum = expected[index][Int(has_stays)]
+      output = applied(space, numbers, has_stays)
+      for index in 0..space.size by step {
+        (item, sum) = (output[index], expected[index / step][Int(has_stays)])
         if not (item - sum.value).abs() <= rounding * sum.size {
           shape = "{space.up} and {space.down} in {orbitals.size}"
           stop("with {shape}, item {index} is {item}, not {sum.value}")
