@@ -588,6 +588,24 @@ test "a huge amplitude is carried by a single, however many times that's counted
   })
 }
 
+test "an item that's the largest float isn't rounded up to infinity, but twice that overflows" {
+  space = Space.new(Orbitals.unlabeled(7), 5, 0)
+  (start, end) = (Arrangement { up: 0b001_1111, down: 0 }, Arrangement { up: 0b011_1110, down: 0 })
+  (largest, penalty) = (each(1.0, -1.0) * F64.max_value(), 0.1 * F64(each(0..100)))
+  operator = Operator.with_stays(space, move => {
+    if move == :single(up(0, 5)) { return 2.0 }
+    if move == :double(up(0, 5), up(6, 6)) { penalty } else { 0.0 }
+  })
+
+  expect_close(
+    applied(operator, vector_of(space, [(start, largest / 2.0)])),
+    vector_of(space, [(end, largest)]),
+  )
+
+  expect applied(operator, vector_of(space, [(start, largest)]))
+    == vector_of(space, [(end, 2.0 * largest)])
+}
+
 test "weights and amplitudes that aren't finite aren't refused" {
   (space, number) = (Space.new(Orbitals.unlabeled(10), 7, 1), each(F64.nan(), F64.infinity()))
   for methods in all_methods(space) {
