@@ -13,7 +13,7 @@
 10. A move of hops that has no stay gives the same answer by its spin-orbital numbers, with its first hop as i to a, and any second as j to b.
 11. Making a move from numbers never allocates, and never panics, whatever the integers are.
 12. Rounding in `apply` is relative to an item's own terms, however full a spin is. So a finite weight changes an item by no more than that item's own rounding, unless its move leads there.
-13. An operator that weighs every move with ordinary numbers pays nothing, in time or memory, for the care that sparse or very large weights get.
+13. An operator that weighs every move with ordinary numbers is no slower and no larger for the care that sparse or very large weights get.
 
 ## Other rules
 - A weight depends on the move alone. A Hamiltonian also depends on the electrons that don't move, so a caller can ask to weigh those too, as hops that stay where they are.
@@ -28,6 +28,7 @@
 - A move and its reverse are weighed separately, so an operator needn't be symmetric. A move that changes the label is never weighed.
 - Weights and amplitudes aren't checked for being finite, so making an operator can't fail. One that's infinite or NaN can give NaN in items of the output that its move doesn't lead to, since some products with 0 are worked out and some are skipped.
 - If all weights and amplitudes are finite, an item is right whenever the sizes of its own moves' weights add up to a finite number, and so do the sizes of its terms. Other items may overflow. Weights and terms that are smaller than 1e-300 may lose digits.
+- If a spin fills over two thirds of the orbitals, a hop's weights are ordinary unless those beside empty orbitals' stays can add up to over 8 times the rest, in size. Larger ones are applied in a slower way.
 - With 12 electrons of one spin in 24 unlabeled orbitals, or 14 in 28, weighing any 27 doubles beside the hops between neighbors makes `apply` take at most three times as long as those hops alone.
 - In `apply`, speed comes before memory, even when the scratch space is as large as a vector. `listing_limit` makes that choice.
 - A move's density is a sum over the ket's arrangements from which it leads into the bra's space: the ket's amplitude at the start, times the sign, times the bra's amplitude at the end. Neither vector is normalized.

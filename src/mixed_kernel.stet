@@ -64,11 +64,7 @@ simd fn Task.add_rows(self, rows: [Row], edit scratch: Panels, edit output: [F64
     var starts = [Size(0); lanes]
     for lane, row in band { starts[lane] = row.start }
     totals = scratch.totals[1..]
-    panels.add_columns(starts, band.size, @columns, edit output, column => {
-      var vector = totals[column]
-      for lane in 0..lanes { vector[lane] *= headroom }
-      vector
-    })
+    panels.add_columns(starts, band.size, @columns, edit output, column => totals[column])
   }
 }
 

@@ -15,10 +15,6 @@ part mixed_kernel
 
 const signs = [1.0, -1.0]
 
-// Weights are kept this many times too small, so that the sum of a row's stays is always finite. A
-// tile multiplies that by 0 where the column can't make the hop, and infinity would then give NaN.
-const headroom = F64(max_orbitals)
-
 pub type MixedSpin { changes: List<Change> }
 
 // The two hops have to XOR the same `change` into the label. `weights` has a line of `slot_count`
@@ -121,7 +117,7 @@ fn Change.push(edit self, hop: Hop, line: [F64]) {
     line: u32(@weights.size),
   })
 
-  for weight in line { @weights.push(weight / headroom) }
+  @weights.extend(line)
 }
 
 // Adds to `output`, which holds whole rows of one block, from `first_row` on.

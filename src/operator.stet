@@ -5,6 +5,7 @@
 // transposed, and they run on a space whose spins are swapped.
 import parallel
 import ./diagonal { Diagonal }
+import ./headroom
 import ./mixed_spin { MixedSpin }
 import ./moves { Hop, Move, Spin }
 import ./same_spin { Tiles }
@@ -84,7 +85,11 @@ pub fn Methods.fastest(space: Space) -> Methods {
   }
 }
 
-fn Operator.using(methods: Methods, given: Space, weight: fn(Move) -> F64) -> Operator {
+fn Operator.using(methods: Methods, space: Space, weight: fn(Move) -> F64) -> Operator {
+  Operator.of_shrunk_weights(methods, space, move => headroom.shrunk(weight(move)))
+}
+
+fn Operator.of_shrunk_weights(methods: Methods, given: Space, weight: fn(Move) -> F64) -> Operator {
   space = if methods.swaps_spins { given.with_spins_swapped() } else { given }
   original: Space? = if methods.swaps_spins { given } else { none }
   (row_spin, column_spin): (Spin, Spin) = if methods.swaps_spins {
@@ -168,6 +173,7 @@ pub fn Operator.apply(self, input: [F64], edit output: [F64]) fails WrongSize {
 
 fn Operator.multiply(self, input: [F64], edit output: [F64]) {
   @move_between_rows(input, edit output)
+  if @mixed is :tall(mixed) { mixed.add(@space, input, edit output) }
   each_job(@space, job_rows, edit output, (label, first_row, edit rows) => {
     block = @space.blocks[label]
     same_rows = input[block.start + first_row * block.columns..][..rows.size]
@@ -192,9 +198,8 @@ fn Operator.multiply(self, input: [F64], edit output: [F64]) {
 
     if @diagonal is some(stays) { stays.add(@space, label, first_row, same_rows, edit rows) }
     if @mixed is :general(mixed) { mixed.add(@space, label, first_row, input, edit rows) }
+    headroom.restore(edit rows)
   })
-
-  if @mixed is :tall(mixed) { mixed.add(@space, input, edit output) }
 }
 
 // This overwrites the output, so it has to come first.

@@ -13,16 +13,12 @@ const sparse_word_cost = 200
 const sparse_double_cost = 4
 
 // What holes take back from a hop's weight may be about this many times what's left. A larger ratio
-// would round more, and a smaller one would send ordinary weights the slower way.
+// would round more and need more headroom, and a smaller one would send ordinary weights the slower
+// way.
 const max_taken_back = 8.0
 
-// The tables' weights are scaled by this, so that a sum overflows only if its item does. A single
-// is counted up to 63 times. With holes it's up to 20 times, but the sizes of what's added and
-// taken back can come to 2 * (1 + max_taken_back) times its own. A power of two adds no rounding.
-const shrinkage = 1.0 / 512.0
-
 // XOR with `flip` turns a word into its particles, and back. There's a table for each label that a
-// place can have, and its weights have all been multiplied by `divisor`.
+// place can have, and its weights are all `divisor` times too large.
 pub data Weights { particles: Count, lifted: Count, flip: Word, tables: List<Table>, divisor: F64 }
 
 // `items[from * places.size + to]` is the weight for going from one of the places to another.
@@ -92,21 +88,19 @@ pub fn Weights.new(
     for edit table in doubles { table.items.fill(0.0) }
   }
 
-  scale(edit singles, shrinkage)
-  scale(edit doubles, shrinkage)
   if moves_holes {
     sparse.append(restate_for_holes(orbitals, particles, spin, edit singles, edit doubles))
   }
 
   if particles < 2 or are_zero(doubles) {
     if are_zero(singles) { return none }
-    return Weights { particles, lifted: 1, flip, tables: singles, divisor: shrinkage }
+    return Weights { particles, lifted: 1, flip, tables: singles, divisor: 1.0 }
   }
 
   // A single is a double in which any one of the other particles stays, so this counts it once for
   // each of those. Dividing the sums afterward, and not the weights now, keeps whole numbers exact.
-  others = F64(particles - 1)
-  scale(edit doubles, others)
+  divisor = F64(particles - 1)
+  scale(edit doubles, divisor)
   each_single(singles, (from, to, label, at) => {
     each_other(orbitals, from | to, stay => {
       found = with_stay(orbitals, doubles, from, to, stay)
@@ -114,7 +108,7 @@ pub fn Weights.new(
     })
   })
 
-  Weights { particles, lifted: 2, flip, tables: doubles, divisor: others * shrinkage }
+  Weights { particles, lifted: 2, flip, tables: doubles, divisor }
 }
 
 // Returns a list for each label.
@@ -192,7 +186,7 @@ fn restate_for_holes(
     kept = put_outliers_last(own, holes - 1, edit stays)
     for HopStay { orbital, entry, weight } in stays[kept..] {
       stay = Hop { spin, from: orbital, to: orbital }
-      outliers.push(Double { first: hop, second: stay, weight: weight / shrinkage })
+      outliers.push(Double { first: hop, second: stay, weight })
       doubles[entry.label].items[entry.at] = 0.0
     }
 
@@ -208,7 +202,7 @@ data HopStay { orbital: Orbital, entry: Entry, weight: F64 }
 // Returns how many of a hop's stays aren't outliers. `own` is the weight of its single, and
 // wherever it can be made, `empty` of the stays have no electron.
 fn put_outliers_last(own: F64, empty: Count, edit stays: [HopStay]) -> Size {
-  // Least is left when the empty ones are the largest.
+  // The worst case is that the largest are the empty ones, so those go last, in order.
   occupied = stays.size - empty
   for last in reverse occupied..stays.size {
     largest = stays[..last + 1].find_max_by(stay => stay.weight.abs()) else panic("there's a stay")
