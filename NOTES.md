@@ -28,7 +28,7 @@
 - A move and its reverse are weighed separately, so an operator needn't be symmetric. A move that changes the label is never weighed.
 - Weights and amplitudes aren't checked for being finite, so making an operator can't fail. One that's infinite or NaN can give NaN in items of the output that its move doesn't lead to, since some products with 0 are worked out and some are skipped.
 - If all weights and amplitudes are finite, an item is right whenever the sizes of its own moves' weights add up to a finite number, and so do the sizes of its terms. Other items may overflow. Weights and terms that are smaller than 1e-300 may lose digits.
-- If a spin fills over two thirds of the orbitals, a hop's weights are ordinary unless those beside empty orbitals' stays can add up to over 8 times the rest, in size. Larger ones are applied in a slower way.
+- If a spin fills over two thirds of the orbitals, a hop's stays of that spin are ordinary unless, in some arrangement, the weights of those that have no electron add up to over 8 times the rest of them and the hop's own, in size. The largest of them are then applied in a slower way.
 - With 12 electrons of one spin in 24 unlabeled orbitals, or 14 in 28, weighing any 27 doubles beside the hops between neighbors makes `apply` take at most three times as long as those hops alone.
 - In `apply`, speed comes before memory, even when the scratch space is as large as a vector. `listing_limit` makes that choice.
 - A move's density is a sum over the ket's arrangements from which it leads into the bra's space: the ket's amplitude at the start, times the sign, times the bra's amplitude at the end. Neither vector is normalized.

@@ -157,7 +157,7 @@ An operator keeps the weights and lists of each spin's moves, and `apply` takes 
 - The weights take up to 200 MB for 64 unlabeled orbitals, however few electrons there are.
 - If the down spin has over four times as many words as the up spin, `apply` takes one more vector. So let the spin that has more words be up.
 - If the spin that has fewer words has from about 100 to 1,000 of each label, the scratch space can be a large part of a vector, and at worst two whole ones. With 7 and 2 electrons in 24 unlabeled orbitals, a vector is 0.76 GB, and an operator and its scratch space take 1.1 GB.
-- If the labels are very uneven, both spins can have a great many words, most of which have few partners of the other spin. The lists and the scratch space grow with the words, and can outgrow a vector once there are under about 200 arrangements for each word. **Allow about 1 KB for each down word in the space,** or 2 KB if that spin is nearly full, on top of the weights. Count the up words instead if there are under a quarter as many. Each core beyond four can add up to 0.4 KB for each word of the label that has the most. For example, take 4 and 4 electrons in 64 orbitals, of which four have the labels 1, 2, 4 and 8 and the rest 0, in the space with the label 15. A vector is 290 MB, but each spin has 635,376 words, so making and applying an operator that weighs every move takes up to about 750 MB beside the two vectors.
+- If the labels are very uneven, both spins can have a great many words, most of which have few partners of the other spin. The lists and the scratch space grow with the words, and can outgrow a vector once there are under about 200 arrangements for each word. **Allow 1 to 1.5 KB for each down word in the space,** or 2 KB if that spin is nearly full, on top of the weights. Count the up words instead if there are under a quarter as many. Each core beyond four can add up to 0.4 KB for each word of the label that has the most. For example, take 4 and 4 electrons in 64 orbitals, of which four have the labels 1, 2, 4 and 8 and the rest 0, in the space with the label 15. A vector is 290 MB, but each spin has 635,376 words, so making and applying an operator that weighs every move takes up to about 750 MB beside the two vectors.
 
 On one core, generating a move takes 1 to 5 ns, and `arrangement_at` 50 to 100 ns. `index_of` takes a few ns if the space has tables for it, and otherwise a step for each electron. A large space has them, in at most about 3 MB, if it has at most 28 orbitals, or one fewer for each bit of its labels.
 
