@@ -102,7 +102,7 @@ If all weights and amplitudes are finite, an item is right whenever the sizes of
 
 ## Densities and spin
 
-A move's density is a sum over the ket's arrangements from which the move leads into the bra's space: the ket's amplitude at the start, times the sign, times the bra's amplitude at the end. It's exactly 0 if the move can never be made, or names an orbital outside the space. **An orbital is always from 0 to 63,** however many the space has. Any other number, such as 64 or -1, isn't an `Orbital`, so giving it to `one` or `two`, or putting it in a `Hop`, panics in the caller.
+A move's density is a sum over the ket's arrangements from which the move leads into the bra's space: the ket's amplitude at the start, times the sign, times the bra's amplitude at the end. It's exactly 0 if the move can never be made, names an orbital outside the space or doesn't turn the ket's label into the bra's, or if either space is empty. **An orbital is always from 0 to 63,** however many the space has. Any other number, such as 64 or -1, isn't an `Orbital`, so giving it to `one` or `two`, or putting it in a `Hop`, panics in the caller.
 
 ```stet
 import chem/electrons { Densities, Hop, Orbitals, SingleDensities, Space, spin_squared }
@@ -182,6 +182,8 @@ The densities have a job for each orbital, so they use no more cores than that. 
 
 - All the densities of 64 unlabeled orbitals take up to 200 MB, however few electrons there are.
 - If one spin has only tens or hundreds of words of each label, the scratch space can be a large part of a vector. With 2 and 9 electrons in 18 unlabeled orbitals, a vector is 60 MB, and the densities take 15 MB.
+
+**A vector that's full of tiny amplitudes can be very slow.** With 6 and 6 electrons in 12 orbitals, amplitudes of 1e-160 made the densities about 20 times as slow, and 1e-310 made `apply` about 90 times as slow. Amplitudes of 1e-100 slowed neither. That probably depends on the processor.
 
 ## What's proved
 
