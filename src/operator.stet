@@ -4,7 +4,7 @@
 // kernels keep tables for the columns, so if there are far more of those than rows, the vector is
 // transposed, and they run on a space whose spins are swapped.
 import parallel
-import ./diagonal { Diagonal }
+import ./stay_totals { StayTotals }
 import ./headroom
 import ./mixed_spin { MixedSpin }
 import ./moves { Hop, Move, Spin }
@@ -38,7 +38,7 @@ pub type Operator {
   column_weights: Weights?,
   column_tiles: List<Tiles>,
   column_doubles: SparseDoubles?,
-  diagonal: Diagonal?,
+  stay_totals: StayTotals?,
   mixed: Mixed,
 }
 
@@ -110,7 +110,7 @@ fn Operator.of_shrunk_weights(methods: Methods, given: Space, weight: fn(Move) -
     column_tiles = same_spin.list_tiles(space.with_spins_swapped(), weights)
   }
 
-  diagonal = Diagonal.new(space, row_spin, column_spin, weight)
+  stay_totals = StayTotals.new(space, row_spin, column_spin, weight)
   mixed = Mixed.new(space, methods.is_tall, (row, column) => {
     (up, down) = if row_spin is :up { (row, column) } else { (column, row) }
     weight(:double(Hop { ..up, spin: :up }, Hop { ..down, spin: :down }))
@@ -125,7 +125,7 @@ fn Operator.of_shrunk_weights(methods: Methods, given: Space, weight: fn(Move) -
     column_weights,
     column_tiles,
     column_doubles,
-    diagonal,
+    stay_totals,
     mixed,
   }
 }
@@ -196,7 +196,7 @@ fn Operator.multiply(self, input: [F64], edit output: [F64]) {
       })
     }
 
-    if @diagonal is some(stays) { stays.add(@space, label, first_row, same_rows, edit rows) }
+    if @stay_totals is some(totals) { totals.add(@space, label, first_row, same_rows, edit rows) }
     if @mixed is :general(mixed) { mixed.add(@space, label, first_row, input, edit rows) }
     headroom.restore(edit rows)
   })

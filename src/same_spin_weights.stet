@@ -52,7 +52,7 @@ pub fn pairs_among(count: Size) -> Size { count * (count - 1) / 2 }
 
 // Returns none if no weight is left for the tables. If at most `most_sparse` doubles have a weight,
 // they're added to `sparse` instead. If the spin is nearly full, so are its outliers, and the moves
-// in which every electron stays are left to Diagonal.
+// in which every electron stays are left to StayTotals.
 pub fn Weights.new(
   orbitals: Orbitals,
   electrons: Count,

@@ -4,7 +4,7 @@ import masks
 import ./bits { Word }
 import ./moves { Hop }
 import ./space { Space }
-import ./stays { Stay, Stays }
+import ./conditional_weights { ConditionalWeight, ConditionalWeights }
 import ./symmetry { Label }
 
 // Jumps are tested this many at a time, with a bit of a word for each.
@@ -16,8 +16,14 @@ pub data Double { first: Hop, second: Hop, weight: F64 }
 pub type SparseDoubles { space: Space, jumps: List<Jump>, batches: List<Batch> }
 
 // The doubles that change the orbitals in `ends`, and fill those in `to`. They differ only in their
-// stays. The sign flips for each electron of the word that they lead to that's in `passed`.
-type Jump { ends: Word, to: Word, passed: Word, stays: Stays = Stays {} }
+// stays, which are the conditions of their weights. The sign flips for each electron of the word
+// that they lead to that's in `passed`.
+type Jump {
+  ends: Word,
+  to: Word,
+  passed: Word,
+  weights: ConditionalWeights = ConditionalWeights {},
+}
 
 // Some jumps' masks, side by side so that vectors can test them. No word matches an unused pair.
 data Batch { ends: [Word; batch_size] = [0; batch_size], to: [Word; batch_size] = [1; batch_size] }
@@ -35,7 +41,7 @@ pub fn SparseDoubles.new(space: Space, doubles: [Double]) -> SparseDoubles? {
 
     // The first hop passes the second's electron where that starts, and not where it ends.
     sign = if bits.passes_odd(ends_of(second), first.from, first.to) { -1.0 } else { 1.0 }
-    jump.stays.items.push(Stay { orbitals: occupied & ~ends, weight: sign * weight })
+    jump.weights.items.push(ConditionalWeight { occupied: occupied & ~ends, weight: sign * weight })
   }
 
   SparseDoubles { space, jumps: jumps.values(), batches: batches_of(jumps.values()) }
@@ -83,7 +89,7 @@ inline fn SparseDoubles.each_source(self, word: Word, visit: fn(Size, F64)) {
     found = masks.bitmask_x64(at => word & batch.ends[at] == batch.to[at])
     for at in bits.ascending(found) {
       jump = @jumps[number * batch_size + at]
-      weight = jump.stays.total(word)
+      weight = jump.weights.total(word)
       if weight == 0.0 { continue }
       sign = F64(1 - 2 * ((word & jump.passed).count_ones() % 2))
       visit(@space.quick_row_of(word ^ jump.ends), sign * weight)

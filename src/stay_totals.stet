@@ -7,19 +7,19 @@ import ./bits { Count }
 import ./moves { Hop, Move, Spin }
 import ./same_spin_weights { is_nearly_full }
 import ./space { Space }
-import ./stays { Stay, Stays }
+import ./conditional_weights { ConditionalWeight, ConditionalWeights }
 import ./symmetry { Label, Orbitals }
 
 // `column_totals[label][column]` is the total of the column's stays, for each of a space's blocks.
-pub type Diagonal { row_stays: Stays, column_totals: List<List<F64>> }
+pub type StayTotals { row_stays: ConditionalWeights, column_totals: List<List<F64>> }
 
 // Returns none if no such move has a weight.
-pub fn Diagonal.new(
+pub fn StayTotals.new(
   space: Space,
   row_spin: Spin,
   column_spin: Spin,
   weight: fn(Move) -> F64,
-) -> Diagonal? {
+) -> StayTotals? {
   row_stays = stays_of(space.ranking.orbitals, space.up, row_spin, weight)
   column_stays = stays_of(space.ranking.orbitals, space.down, column_spin, weight)
   if row_stays.items.is_empty() and column_stays.items.is_empty() { return none }
@@ -31,27 +31,35 @@ pub fn Diagonal.new(
     })
   }
 
-  Diagonal { row_stays, column_totals }
+  StayTotals { row_stays, column_totals }
 }
 
 // One spin's stays and pairs of stays, apart from those that have no weight.
-fn stays_of(orbitals: Orbitals, electrons: Count, spin: Spin, weight: fn(Move) -> F64) -> Stays {
-  if not is_nearly_full(orbitals, electrons) { return Stays {} }
-  var items = List<Stay>()
+fn stays_of(
+  orbitals: Orbitals,
+  electrons: Count,
+  spin: Spin,
+  weight: fn(Move) -> F64,
+) -> ConditionalWeights {
+  if not is_nearly_full(orbitals, electrons) { return ConditionalWeights {} }
+  var items = List<ConditionalWeight>()
   for high in 0..orbitals.size {
     for low in 0..=high {
       (first, second) = (Hop { spin, from: low, to: low }, Hop { spin, from: high, to: high })
       move: Move = if low == high { :single(first) } else { :double(first, second) }
-      items.push(Stay { orbitals: bits.only(low) | bits.only(high), weight: weight(move) })
+      items.push(ConditionalWeight {
+        occupied: bits.only(low) | bits.only(high),
+        weight: weight(move),
+      })
     }
   }
 
-  Stays { items: items.filter(stay => stay.weight != 0.0) }
+  ConditionalWeights { items: items.filter(stay => stay.weight != 0.0) }
 }
 
 // Adds to `output`, which holds whole rows of one block, from `first_row` on. `input` has the same
 // rows.
-pub fn Diagonal.add(
+pub fn StayTotals.add(
   self,
   space: Space,
   label: Label,
