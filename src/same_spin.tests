@@ -1,8 +1,8 @@
 // The sizes here come from the kernels' own constants, so each kernel is reached if those change.
 import ./moves { Arrangement }
+import ./place_tables { Place, Table }
 import ./plain_operator { scrambled_vector }
 import ./plain_tile { PlainTile }
-import ./same_spin_weights { Place, Table }
 import ./sparse_doubles { Double }
 import ./symmetry { Orbitals }
 import ./tiles { max_height }
