@@ -3,15 +3,16 @@
 // A vector is a list of blocks, in which an up word picks the row and a down word the column. The
 // kernels keep tables for the columns, so if there are far more of those than rows, the vector is
 // transposed, and they run on a space whose spins are swapped.
+import arrays
 import parallel
 import ./stay_totals { StayTotals }
 import ./headroom
 import ./mixed_spin { MixedSpin }
 import ./moves { Hop, Move, Spin }
 import ./same_spin { Tiles }
-import ./same_spin_weights { Weights, sparse_limit }
+import ./same_spin_weights { Particles, Weights }
 import ./space { Space }
-import ./sparse_doubles { Double, SparseDoubles }
+import ./sparse_doubles { SparseDoubles }
 import ./symmetry { Label }
 import ./tall_mixed_spin { TallMixedSpin }
 import ./tiles { panel_width }
@@ -73,7 +74,6 @@ pub fn Operator.with_stays(space: Space, weight: fn(Move) -> F64) -> Operator {
 }
 
 pub fn Methods.fastest(space: Space) -> Methods {
-  orbitals = space.ranking.orbitals
   swapped = space.with_spins_swapped()
   swaps_spins = swapped.row_count() / 4 > space.row_count()
   by_rows = if swaps_spins { swapped } else { space }
@@ -81,7 +81,7 @@ pub fn Methods.fastest(space: Space) -> Methods {
     swaps_spins,
     listing_limit: same_spin.listing_limit(by_rows),
     is_tall: tall_mixed_spin.suits(by_rows),
-    sparse_limits: [sparse_limit(orbitals, space.up), sparse_limit(orbitals, space.down)],
+    sparse_limits: arrays.map(Spin.all, spin => Particles.new(space, spin).sparse_limit()),
   }
 }
 
@@ -98,9 +98,13 @@ fn Operator.of_shrunk_weights(methods: Methods, given: Space, weight: fn(Move) -
     (:up, :down)
   }
 
-  (row_weights, row_doubles) = weigh_one_spin(methods, space, row_spin, weight)
-  (column_weights, column_doubles) =
-    weigh_one_spin(methods, space.with_spins_swapped(), column_spin, weight)
+  (row_particles, column_particles) =
+    (Particles.new(given, row_spin), Particles.new(given, column_spin))
+  rows = row_particles.weigh(methods.sparse_limits[Int(row_spin)], weight)
+  columns = column_particles.weigh(methods.sparse_limits[Int(column_spin)], weight)
+  (row_weights, column_weights) = (take rows.tiled, take columns.tiled)
+  row_doubles = SparseDoubles.new(space, rows.sparse)
+  column_doubles = SparseDoubles.new(space.with_spins_swapped(), columns.sparse)
   var row_tiles = List<Tiles>(), column_tiles = List<Tiles>()
   if row_weights is some(weights) and same_spin.members_per_row(weights) <= methods.listing_limit {
     row_tiles = same_spin.list_tiles(space, weights)
@@ -110,7 +114,11 @@ fn Operator.of_shrunk_weights(methods: Methods, given: Space, weight: fn(Move) -
     column_tiles = same_spin.list_tiles(space.with_spins_swapped(), weights)
   }
 
-  stay_totals = StayTotals.new(space, row_spin, column_spin, weight)
+  stay_totals = StayTotals.new(
+    space,
+    row_particles.weigh_totaled_stays(weight),
+    column_particles.weigh_totaled_stays(weight),
+  )
   mixed = Mixed.new(space, methods.is_tall, (row, column) => {
     (up, down) = if row_spin is :up { (row, column) } else { (column, row) }
     weight(:double(Hop { ..up, spin: :up }, Hop { ..down, spin: :down }))
@@ -128,19 +136,6 @@ fn Operator.of_shrunk_weights(methods: Methods, given: Space, weight: fn(Move) -
     stay_totals,
     mixed,
   }
-}
-
-// The caller's `spin` is the up spin of `space`.
-fn weigh_one_spin(
-  methods: Methods,
-  space: Space,
-  spin: Spin,
-  weight: fn(Move) -> F64,
-) -> (Weights?, SparseDoubles?) {
-  var sparse = List<Double>()
-  limit = methods.sparse_limits[Int(spin)]
-  weights = Weights.new(space.ranking.orbitals, space.up, spin, limit, edit sparse, weight)
-  (weights, SparseDoubles.new(space, sparse))
 }
 
 fn Mixed.new(space: Space, is_tall: Bool, weight: fn(Hop, Hop) -> F64) -> Mixed {

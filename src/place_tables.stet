@@ -35,12 +35,15 @@ pub fn places_of(orbitals: Orbitals, lifted: Count) -> List<List<Place>> {
 }
 
 pub fn tables_of(orbitals: Orbitals, lifted: Count, weight: fn(Word, Word) -> F64) -> List<Table> {
-  places_of(orbitals, lifted).map(own => Table {
-    places: own,
-    items: List.filled_by(
-      own.size * own.size,
-      at => weight(own[at / own.size].orbitals, own[at % own.size].orbitals),
-    ),
+  places_of(orbitals, lifted).map(places => {
+    var items = List.filled(places.size * places.size, 0.0)
+    for row, from in places {
+      for column, edit item in items.chunk(row, places.size) {
+        item = weight(from.orbitals, places[column].orbitals)
+      }
+    }
+
+    Table { places, items }
   })
 }
 

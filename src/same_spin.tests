@@ -3,7 +3,7 @@ import ./moves { Arrangement }
 import ./place_tables { Place, Table }
 import ./plain_operator { scrambled_vector }
 import ./plain_tile { PlainTile }
-import ./sparse_doubles { Double }
+import ./same_spin_weights { Particles }
 import ./symmetry { Orbitals }
 import ./tiles { max_height }
 
@@ -68,15 +68,8 @@ test "each core of a block's words is visited once, with the label that complete
   (orbitals, has_doubles) = (Orbitals.labeled(labels), each(false, true))
   member = Arrangement { up: each(0b1, 0b101, 0b1101_1111, 0b1111_1111_0010), down: 0 }
   space = Space.new(orbitals, member.up.count_ones(), 0, orbitals.label_of(member))
-  var sparse = List<Double>()
-  weights = Weights.new(
-    orbitals,
-    space.up,
-    :up,
-    0,
-    edit sparse,
-    move => F64(Int(has_doubles or move is :single(_))),
-  ) else panic("some moves have weights")
+  weighed = Particles.new(space, :up).weigh(0, move => F64(Int(has_doubles or move is :single(_))))
+  weights = weighed.tiled else panic("some moves have weights")
 
   var visited = Set<Word>()
   each_core(space, weights, space.label, (core, table) => {
