@@ -9,7 +9,7 @@ import electrons { Densities, Hop, Label, Move, Operator, Orbitals, Space, Spin,
 import math
 import parallel
 import random
-import /src/operator { Methods }
+import /src/kernels { Methods }
 
 part large_densities
 

@@ -1,9 +1,10 @@
 import random
 import sim
-import ./moves { Arrangement }
+import ./moves { Arrangement, Hop, Spin }
 import ./plain { up }
 import ./plain_operator { each_plain_term, plain_applied, scrambled_vector, scrambled_weight }
-import ./symmetry { Orbitals }
+import ./symmetry { Label, Orbitals }
+import ./tall_mixed_spin { TallMixedSpin }
 
 fn applied(operator: Operator, input: [F64]) -> List<F64> {
   var output = List.filled(input.size, 0.0 / 0.0)  // None of this may be left, or added to.
@@ -114,10 +115,11 @@ test "an operator uses the methods that it's given" {
   methods = all_methods(space)[each(0..16)]
   operator = Operator.using(methods, space, _ => 1.0)
   expect (operator.original is not none) == methods.swaps_spins
-  expect operator.row_tiles.is_empty() == (methods.listing_limit == 0)
-  expect (operator.mixed is :tall(_)) == methods.is_tall
-  expect (operator.row_doubles is none) == (methods.sparse_limits[0] == 0)
-  expect (operator.column_doubles is none) == (methods.sparse_limits[1] == 0)
+  Kernels { rows, columns, mixed, .. } = operator.kernels
+  expect rows.tiles is some(tiles) and (tiles is :in_place(_)) == (methods.listing_limit == 0)
+  expect (mixed is :tall(_)) == methods.is_tall
+  expect (rows.sparse is none) == (methods.sparse_limits[0] == 0)
+  expect (columns.sparse is none) == (methods.sparse_limits[1] == 0)
 }
 
 fn expect_plain_result_by_all_methods(space: Space, input: [F64], weight: fn(Move) -> F64) {

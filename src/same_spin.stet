@@ -22,8 +22,12 @@ const window_rows = 256
 // Cores are found by trying every word, if at least one in this many has a label that's of use.
 const max_words_per_core = 16
 
-// The tiles of one block, which are listed once so that they can be applied to many panels.
-pub type Tiles { heads: List<Head> = [], members: List<Member> = [] }
+// Tiles that are listed once, so that they can be applied to many panels. `blocks` has an item for
+// each label.
+pub type ListedTiles { weights: Weights, blocks: List<Tiles> }
+
+// The tiles of one block.
+type Tiles { heads: List<Head> = [], members: List<Member> = [] }
 
 data Head { table: Label, size: u16 }
 
@@ -38,9 +42,9 @@ pub fn members_per_row(weights: Weights) -> Int {
   if weights.lifted == 1 { weights.particles } else { pairs_among(weights.particles) }
 }
 
-// Lists the tiles of each block.
-pub fn list_tiles(space: Space, weights: Weights) -> List<Tiles> {
-  parallel.filled_by(space.blocks.size, label => Tiles.new(space, weights, Label(label)))
+pub fn ListedTiles.new(space: Space, take weights: Weights) -> ListedTiles {
+  blocks = parallel.filled_by(space.blocks.size, label => Tiles.new(space, weights, Label(label)))
+  ListedTiles { weights, blocks }
 }
 
 fn Tiles.new(space: Space, weights: Weights, label: Label) -> Tiles {
@@ -141,8 +145,21 @@ simd fn Tiles.add(self, weights: Weights, panel: [F64], edit sums: [F64]) {
   }
 }
 
-// Overwrites a block of the output, for a spin that picks the row.
-pub fn Tiles.move_between_rows(
+// Overwrites the output, for a spin that picks the row.
+pub fn ListedTiles.move_between_rows(self, space: Space, input: [F64], edit output: [F64]) {
+  for label, block in space.blocks {
+    if block.is_empty() { continue }
+    (start, end) = (block.start, block.end())
+    @blocks[label].move_between_rows(
+      @weights,
+      block.columns,
+      input[start..end],
+      edit output[start..end],
+    )
+  }
+}
+
+fn Tiles.move_between_rows(
   self,
   weights: Weights,
   columns: Size,
@@ -200,16 +217,16 @@ simd fn copy_sums(
 }
 
 // Adds to some whole rows of the output, for a spin that picks the column. `input` has the same
-// rows.
-pub fn Tiles.move_within_rows(
+// rows, and `label` is that of the columns' words.
+pub fn ListedTiles.add_within_rows(
   self,
-  weights: Weights,
+  label: Label,
   columns: Size,
   input: [F64],
   edit output: [F64],
 ) {
-  each_band(columns, weights.divisor, input, edit output, (panel, edit sums) => {
-    @add(weights, panel, edit sums)
+  each_band(columns, @weights.divisor, input, edit output, (panel, edit sums) => {
+    @blocks[label].add(@weights, panel, edit sums)
   })
 }
 

@@ -52,10 +52,11 @@ test "a listed tile of each height overwrites rows that end anywhere in a panel 
 
 test "a listed tile of each height adds to the columns of any number of rows" {
   tile = PlainTile.new(each(1..=2 * max_height))
+  listed = ListedTiles { weights: weights_of(tile, 3.0), blocks: [listing_of(tile)] }
   for rows in 1..=2 * panel_width + 1 {
     input = scrambled_vector(rows * tile.rows)
     var output = List.filled(input.size, 7.0)
-    listing_of(tile).move_within_rows(weights_of(tile, 3.0), tile.rows, input, edit output)
+    listed.add_within_rows(0, tile.rows, input, edit output)
     expect transposed(output, rows)
       == tile.applied(transposed(input, rows)).map(added => 7.0 + added)
   }

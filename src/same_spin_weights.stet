@@ -40,9 +40,9 @@ pub data Weights { particles: Count, lifted: Count, flip: Word, tables: List<Tab
 // opposite sign to its item in a table.
 data Hops { first: Hop, second: Hop, are_crossed: Bool }
 
+// The caller's `spin` is the up spin of `space`.
 pub fn Particles.new(space: Space, spin: Spin) -> Particles {
-  orbitals = space.ranking.orbitals
-  electrons = if spin is :up { space.up } else { space.down }
+  (orbitals, electrons) = (space.ranking.orbitals, space.up)
 
   // A spin that has no holes has just one word, so it doesn't count as nearly full.
   are_holes = 0 < 2 * (orbitals.size - electrons) < electrons

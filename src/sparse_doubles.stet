@@ -3,9 +3,11 @@
 import masks
 import ./bits { Word }
 import ./moves { Hop }
+import ./same_spin { each_band }
 import ./space { Space }
 import ./conditional_weights { ConditionalWeight, ConditionalWeights }
 import ./symmetry { Label }
+import ./tiles { panel_width }
 
 // Jumps are tested this many at a time, with a bit of a word for each.
 const batch_size = 64
@@ -60,7 +62,7 @@ fn ends_of(hop: Hop) -> Word { bits.only(hop.from) ^ bits.only(hop.to) }
 
 // `input` has a row of `width` amplitudes for each word that has the label. This adds to `output`,
 // which has some of those rows, from `first_row` on.
-pub simd fn SparseDoubles.add(
+pub simd fn SparseDoubles.add_between_rows(
   self,
   label: Label,
   first_row: Size,
@@ -80,6 +82,21 @@ pub simd fn SparseDoubles.add(
 
     next = @space.ranking.next(word)
   }
+}
+
+// Adds to some whole rows of the output, for a spin that picks the column. `input` has the same
+// rows, and `label` is that of the columns' words. In a panel, each of those words has a row.
+pub fn SparseDoubles.add_within_rows(
+  self,
+  label: Label,
+  columns: Size,
+  input: [F64],
+  edit output: [F64],
+) {
+  // Unlike the tiles' weights, these aren't too large, so the sums need no dividing.
+  each_band(columns, divisor: 1.0, input, edit output, (panel, edit sums) => {
+    @add_between_rows(label, 0, panel_width, panel, edit sums)
+  })
 }
 
 // Visits each row that leads to a word, with its doubles' total weight times their sign.
