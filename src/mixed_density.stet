@@ -6,6 +6,7 @@
 import ./bits { Orbital, Word }
 import ./double_table { Couple, DoubleTable, Layout }
 import ./overlaps { Batch }
+import ./signs { sign_of_passing }
 import ./space { Space }
 import ./strips { Strip, View, max_width }
 import ./symmetry { Label }
@@ -70,7 +71,7 @@ fn Task.add_hops_from(self, from: Orbital, edit sheet: [F64]) {
         edit links = waiting[to]
         links.starts[links.count] = partner - 1
         links.ends[links.count] = @partners.quick_row_of(core | bits.only(to))
-        links.signs[links.count] = if bits.passes_odd(word, from, to) { -1.0 } else { 1.0 }
+        links.signs[links.count] = sign_of_passing(word & bits.between(from, to))
         links.count += 1
         if links.count == strips.widest(block.rows, reached.rows) {
           @add_links(label, hop, edit links, edit scratch, edit sheet)

@@ -11,6 +11,8 @@ const max_layers = 4
 // Prefetching is paced in pieces of this many amplitudes.
 const piece_size = 64
 
+// The innermost loop XORs with one of these, where others multiply by `sign_of`. That's for speed:
+// it leaves the multipliers to the weights.
 const sign_flips: [u64; 2] = [0, 1 << 63]
 
 // A column's amplitudes are kept as bits, so that an XOR can flip their signs.
@@ -200,7 +202,7 @@ internal simd fn add_tiles<targets, cores, depth>(
     rest = rest[targets * cores..]
     for at in 0..targets * cores {
       edit total = totals[column_of(links[at])]
-      sign = signs[sign_bit_of(links[at])]
+      sign = sign_of(sign_bit_of(links[at]))
       for lane in 0..lanes { total[lane] = sums[at][lane].mul_add(sign, total[lane]) }
     }
   }

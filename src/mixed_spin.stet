@@ -8,12 +8,11 @@ import ./bits { Word, max_orbitals }
 import ./column_hops { ColumnHops, Group, Shape, column_of, max_targets, sign_bit_of }
 import ./moves { Hop }
 import ./panels { Starts, Vector, lanes }
+import ./signs { sign_of, sign_of_passing }
 import ./space { Block, Space }
 import ./symmetry { Label, Orbitals }
 
 part mixed_kernel
-
-const signs = [1.0, -1.0]
 
 pub type MixedSpin { changes: List<Change> }
 
@@ -182,7 +181,7 @@ fn Change.list_sources(
       source = Source {
         start: from.start + space.row_of(word ^ hop.ends) * from.columns,
         line: hop.line,
-        sign: signs[(word & hop.between).count_ones() % 2],
+        sign: sign_of_passing(word & hop.between),
       }
     }
 

@@ -4,11 +4,10 @@ import cpu/simd512
 import ./bits { Orbital, Word }
 import ./double_table { Couple }
 import ./panels { lanes }
+import ./signs { sign_of_passing }
 import ./space { Space }
 import ./strips { Panel, Width, max_width }
 import ./symmetry { Label }
-
-const signs = [1.0, -1.0]
 
 // `words` are up words of `space`. `ket` has just those words, and `bra` has all that they can
 // reach by XORing `change` into their label. Each lane is multiplied by its factor, which is 0 if
@@ -95,7 +94,7 @@ inline fn Batch.term<width>(self, start: [F64; width], end: Word, passed: Word) 
   simd512.enable()
   row = @space.quick_row_of(end)
   items = @bra.items[row * @bra.stride..row * @bra.stride + width]
-  sign = signs[passed.count_ones() % 2]
+  sign = sign_of_passing(passed)
   if width == 1 { return sign * start[0] * items[0] }
   var sums = [0.0; lanes]
   for vector in 0..width / lanes {

@@ -1,6 +1,7 @@
 // Tables of the weights for going from one place to another. A single's places are one orbital
 // each, and a double's are two. There's a table for each label that a place can have.
 import ./bits { Count, Orbital, Word }
+import ./signs { sign_of }
 import ./symmetry { Label, Orbitals }
 
 // `items[from * places.size + to]` is the weight for going from one of the places to another.
@@ -75,10 +76,11 @@ pub fn with_stay(
   still = bits.only(stay)
   label = orbitals.label_of_word(from | still)
   table = doubles[label]
+  passes_stay = (from < still) != (to < still)
   Entry {
     label,
     at: table.slot_of(from | still) * table.places.size + table.slot_of(to | still),
-    sign: if (from < still) == (to < still) { 1.0 } else { -1.0 },
+    sign: sign_of(Int(passes_stay)),
   }
 }
 

@@ -4,6 +4,7 @@ import masks
 import ./bits { Word }
 import ./moves { Hop }
 import ./same_spin { each_band }
+import ./signs { sign_of_passing }
 import ./space { Space }
 import ./conditional_weights { ConditionalWeight, ConditionalWeights }
 import ./symmetry { Label }
@@ -42,7 +43,7 @@ pub fn SparseDoubles.new(space: Space, doubles: [Double]) -> SparseDoubles? {
     edit jump = jumps.get_or_insert((ends, to), Jump { ends, to, passed })
 
     // The first hop passes the second's electron where that starts, and not where it ends.
-    sign = if bits.passes_odd(ends_of(second), first.from, first.to) { -1.0 } else { 1.0 }
+    sign = sign_of_passing(ends_of(second) & bits.between(first.from, first.to))
     jump.weights.items.push(ConditionalWeight { occupied: occupied & ~ends, weight: sign * weight })
   }
 
@@ -108,7 +109,7 @@ inline fn SparseDoubles.each_source(self, word: Word, visit: fn(Size, F64)) {
       jump = @jumps[number * batch_size + at]
       weight = jump.weights.total(word)
       if weight == 0.0 { continue }
-      sign = F64(1 - 2 * ((word & jump.passed).count_ones() % 2))
+      sign = sign_of_passing(word & jump.passed)
       visit(@space.quick_row_of(word ^ jump.ends), sign * weight)
     }
   }

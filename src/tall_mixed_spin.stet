@@ -8,6 +8,7 @@ import parallel
 import ./bits { Count, Word }
 import ./moves { Hop }
 import ./panels { Starts, Vector, lanes }
+import ./signs { sign_of_passing }
 import ./space { Block, Space }
 import ./symmetry { Label, Orbitals }
 import ./tiles { Member, max_depth, panel_width }
@@ -326,8 +327,7 @@ fn Planes.rows_of(
   for lane in 0..batch.size {
     start = @start + space.row_of(word | batch.words[lane]) * @columns
     found[lane / lanes].starts[lane % lanes] = start
-    found[lane / lanes].signs[lane % lanes] =
-      F64(1 - 2 * ((word & batch.odd[lane]).count_ones() % 2))
+    found[lane / lanes].signs[lane % lanes] = sign_of_passing(word & batch.odd[lane])
     panels.prefetch_row(amplitudes, start, @columns)
   }
 

@@ -2,6 +2,7 @@
 // source adds to each target. So its sums stay in registers, and each load is used several times.
 import cpu/simd512
 import ./panels { lanes }
+import ./signs { sign_of }
 
 // The sums for this many targets, and this many vectors of each, fit in the registers.
 pub const max_height = 8
@@ -9,8 +10,6 @@ pub const max_depth = 3
 
 // A panel for these tiles has this many lanes.
 pub const panel_width = max_depth * lanes
-
-const signs = [1.0, -1.0]
 
 // A source or a target. It has a row, a slot in a table and a sign, which share one number so that
 // they take one load.
@@ -42,7 +41,10 @@ inline fn Member.sign_bit(self) -> Size { Int((@packed >> 16) & 1) }
 
 pub inline fn Strip.new(stride: Size, last: Size, overlap: Size) -> Strip<width> {
   var last_signs = [[0.0; width]; 2]
-  for lane in overlap..width { (last_signs[0][lane], last_signs[1][lane]) = (1.0, -1.0) }
+  for lane in overlap..width {
+    (last_signs[0][lane], last_signs[1][lane]) = (sign_of(0), sign_of(1))
+  }
+
   Strip { stride, last, last_signs }
 }
 
@@ -119,7 +121,7 @@ inline fn add_piece<height, depth, width>(
   for target in 0..height { slots[target] = targets[target].slot() }
   for source in sources {
     var amplitudes = [[0.0; width]; depth]
-    (start, sign) = (source.row() * stride, signs[source.sign_bit()])
+    (start, sign) = (source.row() * stride, sign_of(source.sign_bit()))
     row = input[start..start + last + width]
     for vector in 0..depth {
       first = if vector == depth - 1 { last } else { vector * width }
@@ -144,7 +146,12 @@ inline fn add_piece<height, depth, width>(
     for vector in 0..depth {
       first = if vector == depth - 1 { last } else { vector * width }
       for lane in 0..width {
-        sign = if vector == depth - 1 { strip.last_signs[sign_bit][lane] } else { signs[sign_bit] }
+        sign = if vector == depth - 1 {
+          strip.last_signs[sign_bit][lane]
+        } else {
+          sign_of(sign_bit)
+        }
+
         row[first + lane] = sums[target * depth + vector][lane].mul_add(sign, row[first + lane])
       }
     }

@@ -6,13 +6,12 @@
 import parallel
 import ./bits { Word }
 import ./moves { Arrangement, Spin }
+import ./signs { sign_of }
 import ./space { Space }
 import ./symmetry { Label }
 
 // Sums are split into this many parts, however many cores there are, so their bits are the same.
 const parts = 64
-
-const signs = [1.0, -1.0]
 
 pub data SizeMismatch { expected: Int, given: Size }
 
@@ -90,7 +89,7 @@ simd fn Flip.sum_squares(self, up: Word, downs: [Word]) -> F64 {
     for orbital in bits.ascending(unpaired & if @to is :up { up } else { down }) {
       before = Arrangement { up: up ^ bits.only(orbital), down: down ^ bits.only(orbital) }
       index = @space.index_of(before) else panic("a flip keeps the label")
-      item += signs[bits.count_below(unpaired, orbital) % 2] * @amplitude(index)
+      item += sign_of(bits.count_below(unpaired, orbital)) * @amplitude(index)
     }
 
     total += item * item
