@@ -130,12 +130,11 @@ pub fn MixedSpin.add(
 ) {
   if @changes.is_empty() { return }
   block = space.blocks[label]
-  var rows = List<Row>(), next: Word? = space.ranking.word_at(space.up, label, first_row)
-  for start in 0..output.size by block.columns {
-    word = next else panic("each row has a word")
+  var rows = List<Row>()
+  space.each_row(label, first_row, output.size / block.columns, (row, word) => {
+    start = row * block.columns
     rows.push(Row { word, start, own_start: block.start + first_row * block.columns + start })
-    next = space.ranking.next(word)
-  }
+  })
 
   var sources = List<Source>(), scratch = Panels {}
   for change in @changes {

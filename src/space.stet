@@ -171,6 +171,22 @@ pub inline fn Space.each<E>(self, visit: fn(Int, Arrangement) fails E) fails E {
   }
 }
 
+// Visits the up words of `count` rows of a block, from `first_row` on, and numbers them from 0.
+internal inline fn Space.each_row(
+  self,
+  label: Label,
+  first_row: Size,
+  count: Size,
+  visit: fn(Size, Word),
+) {
+  var next: Word? = @ranking.word_at(@up, label, first_row)
+  for row in 0..count {
+    word = next else panic("each row has a word")
+    visit(row, word)
+    next = @ranking.next(word)
+  }
+}
+
 // The row that one of the space's up words has in its block.
 internal inline fn Space.row_of(self, word: Word) -> Int {
   @numbering.row_of(word) else @ranking.rank(word).1

@@ -118,3 +118,17 @@ test "a word has the same row whether its electrons or its holes are ranked" (dr
   space = Space.new(Orbitals.labeled(drawn.map(label => label & 0b1001)), each(0..=7), 0)
   for word in words_of(7, space.up) { expect space.quick_row_of(word) == space.row_of(word) }
 }
+
+test "any run of a block's rows has the up words that its arrangements do" {
+  space = Space.new(Orbitals.labeled([0, 1, 0, 0, 1]), 2, 1)
+  (label, first_row) = (Label(each(0, 1)), each(0..4))
+  block = space.blocks[label]
+  for count in 0..=block.rows - first_row {
+    var visited = List<(Size, Word)>()
+    space.each_row(label, first_row, count, (row, word) => visited.push((row, word)))
+    expect visited.size == count
+    for at, (row, word) in visited {
+      expect row == at and word == listed(space)[block.start + (first_row + at) * block.columns].up
+    }
+  }
+}

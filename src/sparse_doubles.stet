@@ -73,16 +73,12 @@ pub simd fn SparseDoubles.add_between_rows(
 ) {
   claim never allocates
 
-  var next: Word? = @space.ranking.word_at(@space.up, label, first_row)
-  for row in 0..output.size / width {
-    word = next else panic("each row has a word")
+  @space.each_row(label, first_row, output.size / width, (row, word) => {
     @each_source(word, (source, weight) => {
       amplitudes = input.chunk(source, width)
       for column, edit item in output.chunk(row, width) { item += weight * amplitudes[column] }
     })
-
-    next = @space.ranking.next(word)
-  }
+  })
 }
 
 // Adds to some whole rows of the output, for a spin that picks the column. `input` has the same

@@ -38,11 +38,11 @@ pub fn StayTotals.add(
   claim never allocates
 
   totals = @column_totals[label]
-  for row in 0..output.size / totals.size {
-    row_total = @row_stays.total(space.ranking.word_at(space.up, label, first_row + row))
+  space.each_row(label, first_row, output.size / totals.size, (row, word) => {
+    row_total = @row_stays.total(word)
     amplitudes = input.chunk(row, totals.size)
     for column, edit item in output.chunk(row, totals.size) {
       item += (row_total + totals[column]) * amplitudes[column]
     }
-  }
+  })
 }
