@@ -70,7 +70,7 @@ fn Task.add_hops_from(self, from: Orbital, edit sheet: [F64]) {
         if reached.is_empty() { continue }
         edit links = waiting[to]
         links.starts[links.count] = partner - 1
-        links.ends[links.count] = @partners.quick_row_of(core | bits.only(to))
+        links.ends[links.count] = @partners.row_of(core | bits.only(to))
         links.signs[links.count] = sign_of_passing(word & bits.between(from, to))
         links.count += 1
         if links.count == strips.widest(block.rows, reached.rows) {

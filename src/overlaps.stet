@@ -92,7 +92,7 @@ inline fn Batch.start<width>(self, at: Size) -> [F64; width] {
 // The sign flips for each electron in `passed`.
 inline fn Batch.term<width>(self, start: [F64; width], end: Word, passed: Word) -> F64 {
   simd512.enable()
-  row = @space.quick_row_of(end)
+  row = @space.row_of(end)
   items = @bra.items[row * @bra.stride..row * @bra.stride + width]
   sign = sign_of_passing(passed)
   if width == 1 { return sign * start[0] * items[0] }

@@ -189,15 +189,11 @@ internal inline fn Space.each_row(
 
 // The row that one of the space's up words has in its block.
 internal inline fn Space.row_of(self, word: Word) -> Int {
-  @numbering.row_of(word) else @ranking.rank(word).1
-}
-
-// The same, but quicker if there are no tables and the word has fewer holes than electrons.
-internal inline fn Space.quick_row_of(self, word: Word) -> Int {
   @numbering.row_of(word) else @rank_by_fewer(word)
 }
 
-// Inverting words reverses their order, so ranking the holes counts back from the last row.
+// Without tables, ranking takes a step for each electron, so this ranks the holes if they're fewer.
+// Inverting words reverses their order, so that counts back from the last row.
 fn Space.rank_by_fewer(self, word: Word) -> Int {
   holes = ~word & bits.below(@ranking.orbitals.size)
   if holes.count_ones() >= @up { return @ranking.rank(word).1 }

@@ -116,7 +116,7 @@ test "each stops at its closure's first failure" {
 
 test "a word has the same row whether its electrons or its holes are ranked" (drawn: [Label; 7]) {
   space = Space.new(Orbitals.labeled(drawn.map(label => label & 0b1001)), each(0..=7), 0)
-  for word in words_of(7, space.up) { expect space.quick_row_of(word) == space.row_of(word) }
+  for word in words_of(7, space.up) { expect space.row_of(word) == space.ranking.rank(word).1 }
 }
 
 test "any run of a block's rows has the up words that its arrangements do" {

@@ -106,7 +106,7 @@ inline fn SparseDoubles.each_source(self, word: Word, visit: fn(Size, F64)) {
       weight = jump.weights.total(word)
       if weight == 0.0 { continue }
       sign = sign_of_passing(word & jump.passed)
-      visit(@space.quick_row_of(word ^ jump.ends), sign * weight)
+      visit(@space.row_of(word ^ jump.ends), sign * weight)
     }
   }
 }
