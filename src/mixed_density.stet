@@ -15,7 +15,7 @@ import ./symmetry { Label }
 const batch_size = 256
 
 // `words` has the ket's words for each label, and `partners` has the partners as its up words.
-data Task {
+data DensityTask {
   bra: read View,
   ket: read View,
   words: [List<Word>],
@@ -46,12 +46,12 @@ pub fn doubles(bra: View, ket: View) -> DoubleTable {
 
   var table = DoubleTable.new(space.ranking.orbitals, :hops, bra.space.label ^ space.label)
   partners = bra.space.with_spins_swapped()
-  task = Task { bra, ket, words, partners, layout: table.layout }
+  task = DensityTask { bra, ket, words, partners, layout: table.layout }
   table.sheets.parallel_each((from, edit sheet) => task.add_hops_from(from, edit sheet))
   table
 }
 
-fn Task.add_hops_from(self, from: Orbital, edit sheet: [F64]) {
+fn DensityTask.add_hops_from(self, from: Orbital, edit sheet: [F64]) {
   space = @ket.space
   orbitals = space.ranking.orbitals
   var waiting = List.filled(orbitals.size, Links {})
@@ -87,13 +87,13 @@ fn Task.add_hops_from(self, from: Orbital, edit sheet: [F64]) {
 }
 
 // What the other spin's hop has to XOR into the label.
-inline fn Task.change_after(self, hop: Couple) -> Label {
+inline fn DensityTask.change_after(self, hop: Couple) -> Label {
   orbitals = @ket.space.ranking.orbitals
   @bra.space.label ^ @ket.space.label ^ orbitals.label(hop.first) ^ orbitals.label(hop.second)
 }
 
 // Adds to one hop's line, for the ket's words that have this label, and empties `links`.
-fn Task.add_links(
+fn DensityTask.add_links(
   self,
   label: Label,
   hop: Couple,

@@ -70,12 +70,12 @@ pub fn Operator.apply(self, input: [F64], edit output: [F64]) fails WrongSize {
 fn transpose(from: Space, input: [F64], to: Space, edit output: [F64]) {
   each_job(to, job_rows, edit output, (label, first_row, edit rows) => {
     block = from.blocks[label ^ from.label]
-    copy_columns(input[block.start..block.end()], block.columns, first_row, edit rows)
+    transpose_columns(input[block.start..block.end()], block.columns, first_row, edit rows)
   })
 }
 
 // Fills each row of `output` from a column of `block`, from `first_column` on.
-fn copy_columns(block: [F64], width: Size, first_column: Size, edit output: [F64]) {
+fn transpose_columns(block: [F64], width: Size, first_column: Size, edit output: [F64]) {
   claim never allocates
 
   height = block.size / width

@@ -9,7 +9,7 @@ import ./panels { lanes }
 import ./same_spin_weights { Weights, pairs_among }
 import ./space { Block, Space }
 import ./symmetry { Label }
-import ./tiles { Member, Strip, max_depth, panel_width }
+import ./tiles { Member, Span, max_depth, panel_width }
 
 part same_spin_in_place
 
@@ -127,14 +127,14 @@ inline fn member_of(space: Space, weights: Weights, core: Word, table: Label, sl
 simd fn Tiles.add(self, weights: Weights, panel: [F64], edit sums: [F64]) {
   claim never allocates
 
-  strip = Strip<lanes>.new(panel_width, last: panel_width - lanes, overlap: 0)
+  span = Span<lanes>.new(panel_width, last: panel_width - lanes, overlap: 0)
   var rest = @members[..]
   for head in @heads {
     members = rest[..head.size]
     rest = rest[head.size..]
     table = weights.tables[head.table]
     tiles.add<max_depth, lanes>(
-      strip,
+      span,
       table.items,
       u16(table.places.size),
       members,
@@ -173,7 +173,7 @@ fn Tiles.move_between_rows(
     wave[..count.ceil_div(panel_width)].parallel_each((number, edit sums) => {
       first = done + number * panel_width
       var panel = List.filled(rows * panel_width, 0.0)
-      copy_columns(input[first..], columns, min(panel_width, columns - first), edit panel)
+      copy_to_panel(input[first..], columns, min(panel_width, columns - first), edit panel)
       sums.clear()
       sums.grow_to(panel.size, 0.0)
       @add(weights, panel, edit sums)
@@ -185,7 +185,8 @@ fn Tiles.move_between_rows(
   }
 }
 
-simd fn copy_columns(input: [F64], stride: Size, count: Size, edit panel: [F64]) {
+// Copies the first `count` columns of each row as they are, so a lane is a column.
+simd fn copy_to_panel(input: [F64], stride: Size, count: Size, edit panel: [F64]) {
   claim never allocates
 
   for row in 0..panel.size / panel_width {
@@ -243,13 +244,14 @@ pub inline fn each_band(
   var sums = List.filled(columns * panel_width, 0.0)
   for band in 0..input.size.ceil_div(panel.size) {
     if band > 0 { sums.fill(0.0) }
-    copy_rows(input.chunk_up_to(band, panel.size), columns, edit panel)
+    transpose_to_panel(input.chunk_up_to(band, panel.size), columns, edit panel)
     add(panel, edit sums)
     add_rows(sums, divisor, columns, edit output.chunk_up_to(band, panel.size))
   }
 }
 
-simd fn copy_rows(band: [F64], columns: Size, edit panel: [F64]) {
+// Copies a band of rows so that a lane is a row.
+simd fn transpose_to_panel(band: [F64], columns: Size, edit panel: [F64]) {
   claim never allocates
 
   for first in 0..band.size / columns by lanes {

@@ -97,19 +97,19 @@ inline fn prefetch_rows(members: [Member], columns: Size, amplitudes: [F64]) {
 
 fn OwnedTile.add(self, weights: Weights, columns: Size, input: [F64], edit output: [F64]) {
   match columns {
-    1 => @add_strip<1, 1>(weights, columns, 0, input, edit output)
-    2 => @add_strip<2, 1>(weights, columns, 0, input, edit output)
-    3 => @add_strip<3, 1>(weights, columns, 0, input, edit output)
-    4..=8 => @add_strip<2, 4>(weights, columns, 0, input, edit output)
+    1 => @add_span<1, 1>(weights, columns, 0, input, edit output)
+    2 => @add_span<2, 1>(weights, columns, 0, input, edit output)
+    3 => @add_span<3, 1>(weights, columns, 0, input, edit output)
+    4..=8 => @add_span<2, 4>(weights, columns, 0, input, edit output)
     else => {
       var first = 0
       while first < columns {
-        // No strip may be left with only one vector.
+        // No span may be left with only one vector.
         if (columns - first).ceil_div(lanes) is 2 | 4 {
-          @add_strip<2, lanes>(weights, columns, first, input, edit output)
+          @add_span<2, lanes>(weights, columns, first, input, edit output)
           first += 2 * lanes
         } else {
-          @add_strip<max_depth, lanes>(weights, columns, first, input, edit output)
+          @add_span<max_depth, lanes>(weights, columns, first, input, edit output)
           first += max_depth * lanes
         }
       }
@@ -118,7 +118,7 @@ fn OwnedTile.add(self, weights: Weights, columns: Size, input: [F64], edit outpu
 }
 
 // It's `internal` because the prover reports a private kernel like this as unused.
-internal simd fn OwnedTile.add_strip<depth, width>(
+internal simd fn OwnedTile.add_span<depth, width>(
   self,
   weights: Weights,
   columns: Size,
@@ -128,7 +128,7 @@ internal simd fn OwnedTile.add_strip<depth, width>(
 ) {
   overlap = max(first + depth * width - columns, 0)
   tiles.add<depth, width>(
-    Strip<width>.new(columns, last: (depth - 1) * width - overlap, overlap: overlap),
+    Span<width>.new(columns, last: (depth - 1) * width - overlap, overlap: overlap),
     weights.tables[@table].items,
     u16(weights.tables[@table].places.size),
     @targets[..@target_count],

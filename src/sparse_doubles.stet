@@ -11,12 +11,12 @@ import ./symmetry { Label }
 import ./tiles { panel_width }
 
 // Jumps are tested this many at a time, with a bit of a word for each.
-const batch_size = 64
+const jumps_at_once = 64
 
 pub data Double { first: Hop, second: Hop, weight: F64 }
 
 // The doubles' spin is the up spin of `space`.
-pub type SparseDoubles { space: Space, jumps: List<Jump>, batches: List<Batch> }
+pub type SparseDoubles { space: Space, jumps: List<Jump>, jump_masks: List<JumpMasks> }
 
 // The doubles that change the orbitals in `ends`, and fill those in `to`. They differ only in their
 // stays, which are the conditions of their weights. The sign flips for each electron of the word
@@ -29,7 +29,10 @@ type Jump {
 }
 
 // Some jumps' masks, side by side so that vectors can test them. No word matches an unused pair.
-data Batch { ends: [Word; batch_size] = [0; batch_size], to: [Word; batch_size] = [1; batch_size] }
+data JumpMasks {
+  ends: [Word; jumps_at_once] = [0; jumps_at_once],
+  to: [Word; jumps_at_once] = [1; jumps_at_once],
+}
 
 // Returns none if there are no doubles.
 pub fn SparseDoubles.new(space: Space, doubles: [Double]) -> SparseDoubles? {
@@ -47,14 +50,17 @@ pub fn SparseDoubles.new(space: Space, doubles: [Double]) -> SparseDoubles? {
     jump.weights.items.push(ConditionalWeight { occupied: occupied & ~ends, weight: sign * weight })
   }
 
-  SparseDoubles { space, jumps: jumps.values(), batches: batches_of(jumps.values()) }
+  SparseDoubles { space, jumps: jumps.values(), jump_masks: masks_of(jumps.values()) }
 }
 
-fn batches_of(jumps: [Jump]) -> List<Batch> {
-  jumps.chunks(batch_size).map(chunk => {
-    var batch = Batch {}
-    for at, jump in chunk { (batch.ends[at], batch.to[at]) = (jump.ends, jump.to) }
-    batch
+fn masks_of(jumps: [Jump]) -> List<JumpMasks> {
+  jumps.chunks(jumps_at_once).map(chunk => {
+    var chunk_masks = JumpMasks {}
+    for at, jump in chunk {
+      (chunk_masks.ends[at], chunk_masks.to[at]) = (jump.ends, jump.to)
+    }
+
+    chunk_masks
   })
 }
 
@@ -98,11 +104,11 @@ pub fn SparseDoubles.add_within_rows(
 
 // Visits each row that leads to a word, with its doubles' total weight times their sign.
 inline fn SparseDoubles.each_source(self, word: Word, visit: fn(Size, F64)) {
-  for number, batch in @batches {
+  for number, chunk_masks in @jump_masks {
     // Nothing could predict which jumps lead to a word, so they're picked without a branch.
-    found = masks.bitmask_x64(at => word & batch.ends[at] == batch.to[at])
+    found = masks.bitmask_x64(at => word & chunk_masks.ends[at] == chunk_masks.to[at])
     for at in bits.ascending(found) {
-      jump = @jumps[number * batch_size + at]
+      jump = @jumps[number * jumps_at_once + at]
       weight = jump.weights.total(word)
       if weight == 0.0 { continue }
       sign = sign_of_passing(word & jump.passed)

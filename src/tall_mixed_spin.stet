@@ -31,19 +31,19 @@ const max_job_rows = 64_000
 
 // `column_tiles[label][change]` has the hops that lead to a block's columns, and XOR `change` into
 // their label.
-pub type TallMixedSpin { passes: List<Pass>, column_tiles: List<List<List<Tile>>> }
+pub type TallMixedSpin { passes: List<Pass>, column_tiles: List<List<List<SpinTile>>> }
 
 type Pass { active: Word, routes: List<Route> }
 
 // The row hops from one group to another. There's a table of weights for each label that a column
 // hop can lead to. A slot in it stands for an orbital of the group, and one for the column's
 // electron.
-type Route { from: Word, to: Word, change: Label, tables: List<Table> }
+type Route { from: Word, to: Word, change: Label, tables: List<RouteTable> }
 
-data Table { width: u16, items: List<F64> }
+data RouteTable { width: u16, items: List<F64> }
 
 // The hops of one spin that share a core. A tile of each spin combine to make a larger one.
-data Tile { table: Label, targets: List<Member>, sources: List<Member> }
+data SpinTile { table: Label, targets: List<Member>, sources: List<Member> }
 
 // Owns the rows of a block whose words have `prefix` in the orbitals of `fixed`.
 data Job { label: Label, fixed: Word, prefix: Word, first_row: Size }
@@ -53,7 +53,7 @@ data Job { label: Label, fixed: Word, prefix: Word, first_row: Size }
 data Planes { words: List<Word>, start: Int, columns: Size }
 
 // The spectators of each lane. `odd` has the orbitals that are above an odd number of them.
-data Batch { size: Size, words: [Word; panel_width], odd: [Word; panel_width] }
+data Spectators { size: Size, words: [Word; panel_width], odd: [Word; panel_width] }
 
 data Rows { starts: Starts = [0; lanes], signs: Vector = [0.0; lanes] }
 
@@ -117,21 +117,21 @@ fn Route.new(orbitals: Orbitals, from: Word, to: Word, weight: fn(Hop, Hop) -> F
       })
     })
 
-    Table { width: u16(width), items }
+    RouteTable { width: u16(width), items }
   })
 
   Route { from, to, change, tables }
 }
 
 // The columns are the up words of `space` that have this label.
-fn column_tiles_of(space: Space, label: Label, change: Label) -> List<Tile> {
+fn column_tiles_of(space: Space, label: Label, change: Label) -> List<SpinTile> {
   orbitals = space.ranking.orbitals
-  var found = List<Tile>()
+  var found = List<SpinTile>()
   for table in 0..space.blocks.size {
     (from, to) = (orbitals.having(Label(table) ^ change), orbitals.having(Label(table)))
     if from == 0 or to == 0 { continue }
     space.ranking.each(space.up - 1, label ^ Label(table), core => {
-      found.push(Tile {
+      found.push(SpinTile {
         table: Label(table),
         targets: members_of(core, to, max_group, word => space.row_of(word)),
         sources: members_of(core, from, max_group, word => space.row_of(word)),
@@ -142,7 +142,7 @@ fn column_tiles_of(space: Space, label: Label, change: Label) -> List<Tile> {
   found.filter(tile => not tile.is_empty())
 }
 
-fn Route.row_tiles(self, targets: Planes, sources: Planes) -> List<Tile> {
+fn Route.row_tiles(self, targets: Planes, sources: Planes) -> List<SpinTile> {
   var cores = List<Word>()
   for word in targets.words {
     bits.each_orbital(word & @to, orbital => cores.push(word ^ bits.only(orbital)))
@@ -150,14 +150,14 @@ fn Route.row_tiles(self, targets: Planes, sources: Planes) -> List<Tile> {
 
   cores.sort()
   cores.dedup()
-  cores.filter(core => @from & ~core != 0).map(core => Tile {
+  cores.filter(core => @from & ~core != 0).map(core => SpinTile {
     table: 0,
     targets: members_of(core, @to, 1, word => targets.first_item_of(word)),
     sources: members_of(core, @from, 1, word => sources.first_item_of(word)),
   })
 }
 
-fn Tile.is_empty(self) -> Bool { @targets.is_empty() or @sources.is_empty() }
+fn SpinTile.is_empty(self) -> Bool { @targets.is_empty() or @sources.is_empty() }
 
 // Has a member for each of a group's orbitals that completes a core to a word that has an item.
 fn members_of(core: Word, group: Word, slot_step: Size, item_of: fn(Word) -> Int?) -> List<Member> {
@@ -235,14 +235,14 @@ fn TallMixedSpin.add_pass(
   for count in max(1, space.up - watching.count_ones())..=min(space.up, pass.active.count_ones()) {
     actives = words_by_label(orbitals, pass.active, count)
     owned_actives = job.owned_words(orbitals, pass.active, count)
-    for label, spectators in job.owned_words(orbitals, watching, space.up - count) {
+    for label, words in job.owned_words(orbitals, watching, space.up - count) {
       targets = Planes {
         words: owned_actives[label ^ job.label],
         start: -job.first_row * to.columns,
         columns: to.columns,
       }
 
-      if spectators.is_empty() or targets.words.is_empty() { continue }
+      if words.is_empty() or targets.words.is_empty() { continue }
       sources = Planes {
         words: actives[label ^ job.label ^ change],
         start: from.start,
@@ -252,21 +252,21 @@ fn TallMixedSpin.add_pass(
       row_tiles = pass.routes.map(route => route.row_tiles(targets, sources))
       scratch.panel.grow_to(sources.panel_size(), 0.0)
       scratch.sums.grow_to(targets.panel_size(), 0.0)
-      var rest = spectators[..]
-      for left in reverse 1..=spectators.size.ceil_div(panel_width) {
-        batch = Batch.new(rest.first_items(rest.size.ceil_div(left).round_up(lanes)))
-        rest = rest[batch.size..]
-        sources.gather(space, batch, input, edit scratch.panel)
+      var rest = words[..]
+      for left in reverse 1..=words.size.ceil_div(panel_width) {
+        spectators = Spectators.new(rest.first_items(rest.size.ceil_div(left).round_up(lanes)))
+        rest = rest[spectators.size..]
+        sources.gather(space, spectators, input, edit scratch.panel)
         scratch.sums[..targets.panel_size()].fill(0.0)
         for at, route in pass.routes {
-          match batch.size.ceil_div(lanes) {
+          match spectators.size.ceil_div(lanes) {
             1 => scratch.multiply<1>(route, row_tiles[at], column_tiles)
             2 => scratch.multiply<2>(route, row_tiles[at], column_tiles)
             else => scratch.multiply<max_depth>(route, row_tiles[at], column_tiles)
           }
         }
 
-        targets.scatter(space, batch, scratch.sums, edit output)
+        targets.scatter(space, spectators, scratch.sums, edit output)
       }
     }
   }
@@ -298,19 +298,19 @@ fn Job.owned_words(self, orbitals: Orbitals, allowed: Word, count: Count) -> Lis
   words_by_label(orbitals, allowed & ~@fixed, count, full: allowed & @prefix)
 }
 
-fn Batch.new(spectators: [Word]) -> Batch {
-  var batch = Batch {
-    size: spectators.size,
-    words: [spectators[0]; panel_width],
+fn Spectators.new(words: [Word]) -> Spectators {
+  var spectators = Spectators {
+    size: words.size,
+    words: [words[0]; panel_width],
     odd: [0; panel_width],
   }
 
-  for lane, word in spectators {
-    batch.words[lane] = word
-    bits.each_orbital(word, orbital => { batch.odd[lane] ^= bits.above(orbital) })
+  for lane, word in words {
+    spectators.words[lane] = word
+    bits.each_orbital(word, orbital => { spectators.odd[lane] ^= bits.above(orbital) })
   }
 
-  batch
+  spectators
 }
 
 // Finds the rows of a plane, and starts to fetch them. Their signs take out the spectators that the
@@ -319,28 +319,28 @@ fn Planes.rows_of(
   self,
   plane: Size,
   space: Space,
-  batch: Batch,
+  spectators: Spectators,
   amplitudes: [F64],
 ) -> [Rows; max_depth] {
   var found = [Rows {}; max_depth]
   word = @words.get(plane) else return found
-  for lane in 0..batch.size {
-    start = @start + space.row_of(word | batch.words[lane]) * @columns
+  for lane in 0..spectators.size {
+    start = @start + space.row_of(word | spectators.words[lane]) * @columns
     found[lane / lanes].starts[lane % lanes] = start
-    found[lane / lanes].signs[lane % lanes] = sign_of_passing(word & batch.odd[lane])
+    found[lane / lanes].signs[lane % lanes] = sign_of_passing(word & spectators.odd[lane])
     panels.prefetch_row(amplitudes, start, @columns)
   }
 
   found
 }
 
-simd fn Planes.gather(self, space: Space, batch: Batch, input: [F64], edit panel: [F64]) {
+simd fn Planes.gather(self, space: Space, spectators: Spectators, input: [F64], edit panel: [F64]) {
   claim never allocates
 
-  var next = @rows_of(0, space, batch, input)
+  var next = @rows_of(0, space, spectators, input)
   for plane in 0..@words.size {
-    vectors = replace(edit next, @rows_of(plane + 1, space, batch, input))
-    for at, rows in vectors[..batch.size.ceil_div(lanes)] {
+    vectors = replace(edit next, @rows_of(plane + 1, space, spectators, input))
+    for at, rows in vectors[..spectators.size.ceil_div(lanes)] {
       edit part = panel[plane * @columns * panel_width + at * lanes..]
       panels.each_column(rows.starts, @columns, input, (column, vector) => {
         edit items = part[column * panel_width..column * panel_width + lanes]
@@ -350,17 +350,23 @@ simd fn Planes.gather(self, space: Space, batch: Batch, input: [F64], edit panel
   }
 }
 
-simd fn Planes.scatter(self, space: Space, batch: Batch, sums: [F64], edit output: [F64]) {
+simd fn Planes.scatter(
+  self,
+  space: Space,
+  spectators: Spectators,
+  sums: [F64],
+  edit output: [F64],
+) {
   claim never allocates
 
-  var next = @rows_of(0, space, batch, output)
+  var next = @rows_of(0, space, spectators, output)
   for plane in 0..@words.size {
-    vectors = replace(edit next, @rows_of(plane + 1, space, batch, output))
-    for at, rows in vectors[..batch.size.ceil_div(lanes)] {
+    vectors = replace(edit next, @rows_of(plane + 1, space, spectators, output))
+    for at, rows in vectors[..spectators.size.ceil_div(lanes)] {
       part = sums[plane * @columns * panel_width + at * lanes..]
       panels.add_columns(
         rows.starts,
-        min(lanes, batch.size - at * lanes),
+        min(lanes, spectators.size - at * lanes),
         @columns,
         edit output,
         column => {
@@ -378,8 +384,8 @@ simd fn Planes.scatter(self, space: Space, batch: Batch, sums: [F64], edit outpu
 internal fn Scratch.multiply<depth>(
   edit self,
   route: Route,
-  row_tiles: [Tile],
-  column_tiles: [Tile],
+  row_tiles: [SpinTile],
+  column_tiles: [SpinTile],
 ) {
   claim never allocates
 

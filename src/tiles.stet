@@ -16,9 +16,9 @@ pub const panel_width = max_depth * lanes
 pub type Member { packed: u64 }
 
 // The columns that a tile is applied to, as vectors of `width` lanes. Rows start `stride` apart.
-// The last vector starts at `last`, and `last_signs` has zeros where it overlaps columns that are
-// done.
-pub type Strip<width> { stride: Size, last: Size, last_signs: [[F64; width]; 2] }
+// The last vector starts at `last`. `last_signs` repeats each sign in every lane, with zeros where
+// that vector overlaps columns that are done. That's for speed: the overlap then needs no branch.
+pub type Span<width> { stride: Size, last: Size, last_signs: [[F64; width]; 2] }
 
 pub inline fn Member.new(row: Size, slot: u16, electrons_passed: Size) -> Member {
   Member { packed: (u64(row) << 18) | (u64(electrons_passed % 2) << 16) | u64(slot) }
@@ -39,18 +39,18 @@ inline fn Member.slot(self) -> Size { Int(@packed & 0xffff) }
 
 inline fn Member.sign_bit(self) -> Size { Int((@packed >> 16) & 1) }
 
-pub inline fn Strip.new(stride: Size, last: Size, overlap: Size) -> Strip<width> {
+pub inline fn Span.new(stride: Size, last: Size, overlap: Size) -> Span<width> {
   var last_signs = [[0.0; width]; 2]
   for lane in overlap..width {
     (last_signs[0][lane], last_signs[1][lane]) = (sign_of(0), sign_of(1))
   }
 
-  Strip { stride, last, last_signs }
+  Span { stride, last, last_signs }
 }
 
 // Adds `depth` vectors of each source's row of `input` to each target's row of `output`.
 pub inline fn add<depth, width>(
-  strip: Strip<width>,
+  span: Span<width>,
   table: [F64],
   table_width: u16,
   targets: [Member],
@@ -68,15 +68,15 @@ pub inline fn add<depth, width>(
     }
 
     match height {
-      1 => add_piece<1, depth, width>(strip, table, table_width, rest, sources, input, edit output)
-      2 => add_piece<2, depth, width>(strip, table, table_width, rest, sources, input, edit output)
-      3 => add_piece<3, depth, width>(strip, table, table_width, rest, sources, input, edit output)
-      4 => add_piece<4, depth, width>(strip, table, table_width, rest, sources, input, edit output)
-      5 => add_piece<5, depth, width>(strip, table, table_width, rest, sources, input, edit output)
-      6 => add_piece<6, depth, width>(strip, table, table_width, rest, sources, input, edit output)
-      7 => add_piece<7, depth, width>(strip, table, table_width, rest, sources, input, edit output)
+      1 => add_piece<1, depth, width>(span, table, table_width, rest, sources, input, edit output)
+      2 => add_piece<2, depth, width>(span, table, table_width, rest, sources, input, edit output)
+      3 => add_piece<3, depth, width>(span, table, table_width, rest, sources, input, edit output)
+      4 => add_piece<4, depth, width>(span, table, table_width, rest, sources, input, edit output)
+      5 => add_piece<5, depth, width>(span, table, table_width, rest, sources, input, edit output)
+      6 => add_piece<6, depth, width>(span, table, table_width, rest, sources, input, edit output)
+      7 => add_piece<7, depth, width>(span, table, table_width, rest, sources, input, edit output)
       else => add_piece<max_height, depth, width>(
-        strip,
+        span,
         table,
         table_width,
         rest,
@@ -100,12 +100,12 @@ pub simd fn add_in_panel<depth>(
   panel: [F64],
   edit sums: [F64],
 ) {
-  strip = Strip<lanes>.new(panel_width, last: (depth - 1) * lanes, overlap: 0)
-  add<depth, lanes>(strip, table, table_width, targets, sources, panel, edit sums)
+  span = Span<lanes>.new(panel_width, last: (depth - 1) * lanes, overlap: 0)
+  add<depth, lanes>(span, table, table_width, targets, sources, panel, edit sums)
 }
 
 inline fn add_piece<height, depth, width>(
-  strip: Strip<width>,
+  span: Span<width>,
   table: [F64],
   table_width: u16,
   targets: [Member],
@@ -113,10 +113,10 @@ inline fn add_piece<height, depth, width>(
   input: [F64],
   edit output: [F64],
 ) {
-  require targets.size >= height, (depth - 2) * width <= strip.last < depth * width
+  require targets.size >= height, (depth - 2) * width <= span.last < depth * width
 
   simd512.enable()
-  (stride, last) = (strip.stride, strip.last)
+  (stride, last) = (span.stride, span.last)
   var sums = [[0.0; width]; height * depth], slots = [0; height]
   for target in 0..height { slots[target] = targets[target].slot() }
   for source in sources {
@@ -146,11 +146,7 @@ inline fn add_piece<height, depth, width>(
     for vector in 0..depth {
       first = if vector == depth - 1 { last } else { vector * width }
       for lane in 0..width {
-        sign = if vector == depth - 1 {
-          strip.last_signs[sign_bit][lane]
-        } else {
-          sign_of(sign_bit)
-        }
+        sign = if vector == depth - 1 { span.last_signs[sign_bit][lane] } else { sign_of(sign_bit) }
 
         row[first + lane] = sums[target * depth + vector][lane].mul_add(sign, row[first + lane])
       }
