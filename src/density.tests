@@ -3,10 +3,10 @@ import sim
 import tasks
 import ./operator { Operator }
 import ./plain { down, up }
-import ./plain_density {
-  all_hops, amplitudes_of, plain_element, plain_densities, plain_density, space_of, without_labels,
+import ./plain_density { amplitudes_of, plain_element, plain_densities, plain_density }
+import ./samples {
+  all_hops, scrambled_vector, scrambled_weight, space_of, thin_vector, without_labels,
 }
-import ./plain_operator { scrambled_vector, scrambled_weight }
 import ./symmetry { Label, Orbitals }
 
 // A bra and a ket.
@@ -196,12 +196,6 @@ test "any labels give the plain version's densities" (
   drawn_pair(drawn, ups, downs, from, to).expect_plain_densities()
 }
 
-// The plain version is slow, so this leaves only a dozen of the ket's amplitudes that aren't zero.
-fn Pair.thin_out(edit self) {
-  @ket.fill(0.0)
-  for step in 0..12 { @ket[(@ket.size - 1) * step / 11] = F64(step + 1) }
-}
-
 test "each width of strip, and several batches, give the plain version's densities" {
   (labels, ups, downs): (List<Label>, Size, Size) = match each(0..7) {
     0 => (List.filled(9, Label(0)), 4, 3)
@@ -215,7 +209,7 @@ test "each width of strip, and several batches, give the plain version's densiti
 
   space = space_of(labels, (u64(1) << ups) - 1, (u64(1) << downs) - 1)
   var pair = Pair.scrambled(space, space.label ^ labels[1])
-  pair.thin_out()
+  pair.ket = thin_vector(pair.ket.size)
   pair.expect_plain_densities()
 }
 
@@ -293,7 +287,7 @@ test "a ket with far fewer words than the bra gives the plain version's densitie
   (ket_label, bra_label) = each((few, many), (many, few))
   (ups, downs) = each((4, 1), (1, 4))
   var pair = Pair.scrambled(Space.new(Orbitals.labeled(labels), ups, downs, ket_label), bra_label)
-  pair.thin_out()
+  pair.ket = thin_vector(pair.ket.size)
   pair.expect_plain_densities()
 }
 

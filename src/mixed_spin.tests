@@ -1,5 +1,6 @@
 import ./column_hops { max_cores, max_sums }
-import ./plain_operator { plain_applied, scrambled_vector, scrambled_weight }
+import ./plain_operator { plain_applied }
+import ./samples { scrambled_vector, scrambled_weight }
 
 // The labels give each size its own orbitals. In block 2, the up electron is in one of those with
 // label 2, each of which makes a layer. One down electron hops among those with label 0, and the

@@ -2,7 +2,8 @@ import random
 import sim
 import ./moves { Arrangement, Hop, Spin }
 import ./plain { up }
-import ./plain_operator { each_plain_term, plain_applied, scrambled_vector, scrambled_weight }
+import ./plain_operator { each_plain_term, plain_applied }
+import ./samples { scrambled_vector, scrambled_weight, space_of, thin_vector, vector_of }
 import ./symmetry { Label, Orbitals }
 import ./tall_mixed_spin { TallMixedSpin }
 
@@ -38,14 +39,10 @@ test "any labels give the plain version's result" (
   seed: u64,
 ) {
   // With just eight labels, many moves pass the filter.
-  orbitals = Orbitals.labeled(drawn.map(label => label & 0b1011))
-  member = Arrangement { up: ups % 64, down: downs % 64 }
-  space =
-    Space.new(orbitals, member.up.count_ones(), member.down.count_ones(), orbitals.label_of(member))
+  space = space_of(drawn.map(label => label & 0b1011), ups % 64, downs % 64)
   expect_plain_result(space, scrambled_vector(space.size), move => scrambled_weight(move, seed))
 }
 
-// The plain version is slow, so only a dozen of the amplitudes aren't zero.
 test "wide rows, long jobs and wide labels give the plain version's result" {
   space = match each(0..7) {
     0 => Space.new(Orbitals.unlabeled(9), 4, 3)
@@ -57,8 +54,7 @@ test "wide rows, long jobs and wide labels give the plain version's result" {
     else => Space.new(Orbitals.labeled([255, 128, 127, 0, 128, 255]), 3, 2, label: 127)
   }
 
-  var input = List.filled(space.size, 0.0)
-  for step in 0..12 { input[(space.size - 1) * step / 11] = F64(step + 1) }
+  input = thin_vector(space.size)
   expect_plain_result(space, input, move => scrambled_weight(move, 2))
   expect_plain_result_by_all_methods(space, input, move => scrambled_weight(move, 2))
 }
@@ -71,8 +67,8 @@ test "the method for tall blocks gives the plain version's result" {
     else => Space.new(Orbitals.labeled([0, 1, 0]), 3, 1)
   }
 
-  var input = List.filled(space.size, 0.0), output = List.filled(space.size, 0.0)
-  for step in 0..12 { input[(space.size - 1) * step / 11] = F64(step + 1) }
+  input = thin_vector(space.size)
+  var output = List.filled(space.size, 0.0)
   tall = TallMixedSpin.new(space, (row, column) => {
     scrambled_weight(:double(row, Hop { ..column, spin: :down }), 4)
   })
@@ -106,8 +102,7 @@ fn all_methods(space: Space) -> List<Methods> {
 // Each spin is empty, has one electron, is about half full, has two holes or one, or is full.
 fn any_filling(labels: [Label; 7]) -> Space {
   (ups, downs) = (each(0, 1, 3, 5, 6, 7), each(0, 1, 2, 5, 6, 7))
-  lowest = Arrangement { up: (u64(1) << ups) - 1, down: (u64(1) << downs) - 1 }
-  Space.new(Orbitals.labeled(labels), ups, downs, plain.label_of(labels, lowest))
+  space_of(labels, (u64(1) << ups) - 1, (u64(1) << downs) - 1)
 }
 
 test "an operator uses the methods that it's given" {
@@ -160,10 +155,7 @@ test "every method gives the plain version's result, whichever moves have weight
   is_sparse: Bool,
   seed: u64,
 ) {
-  orbitals = Orbitals.labeled(drawn.map(label => label & 0b101))
-  member = Arrangement { up: ups % 128, down: downs % 128 }
-  space =
-    Space.new(orbitals, member.up.count_ones(), member.down.count_ones(), orbitals.label_of(member))
+  space = space_of(drawn.map(label => label & 0b101), ups % 128, downs % 128)
   expect_plain_result_by_all_methods(space, scrambled_vector(space.size), move => {
     weight = scrambled_weight(move, seed)
     if skipped.has(move) or (is_sparse and weight < 96.0) { 0.0 } else { weight }
@@ -349,16 +341,6 @@ test "rounding is relative to an item's own terms, however many weights are larg
     if is_picked(move, zero_share, seed ^ 1) { return 0.0 }
     fractional_weight(move, seed) * if is_picked(move, larger_share, ~seed) { factor } else { 1.0 }
   })
-}
-
-// A vector that's 0 except at these arrangements.
-fn vector_of(space: Space, items: [(Arrangement, F64)]) -> List<F64> {
-  var vector = List.filled(space.size, 0.0)
-  for (arrangement, item) in items {
-    vector[space.index_of(arrangement) else panic("it's in the space")] = item
-  }
-
-  vector
 }
 
 fn expect_close(output: [F64], expected: [F64]) {

@@ -1,8 +1,7 @@
-// The plain version of the densities, and spaces to try it on.
-import ./moves { Arrangement, Hop, Move }
+// The plain version of the densities.
+import ./moves { Arrangement, Move }
 import ./plain
 import ./space { Space }
-import ./symmetry { Label, Orbitals }
 
 pub fn amplitudes_of(space: Space, vector: [F64]) -> Map<Arrangement, F64> {
   var amplitudes = Map<Arrangement, F64>()
@@ -50,31 +49,6 @@ pub fn plain_element(
   }
 
   total
-}
-
-// The space that has this arrangement.
-pub fn space_of(labels: [Label], up: u64, down: u64) -> Space {
-  label = plain.label_of(labels, Arrangement { up, down })
-  Space.new(Orbitals.labeled(labels), up.count_ones(), down.count_ones(), label)
-}
-
-// The same state in unlabeled orbitals, with 0 for the other arrangements.
-pub fn without_labels(space: Space, vector: [F64]) -> (Space, List<F64>) {
-  whole = Space.new(Orbitals.unlabeled(space.ranking.orbitals.size), space.up, space.down)
-  amplitudes = amplitudes_of(space, vector)
-  var padded = List<F64>()
-  whole.each((_, arrangement) => padded.push(amplitudes.get(arrangement) else 0.0))
-  (whole, padded)
-}
-
-// Each hop and stay among the first `count` orbitals.
-pub fn all_hops(count: Size) -> List<Hop> {
-  var hops = List<Hop>()
-  for from in 0..count {
-    for to in 0..count { hops.extend([plain.up(from, to), plain.down(from, to)]) }
-  }
-
-  hops
 }
 
 // The density of each move that leads somewhere in the bra, in the form that an operator weighs it.

@@ -1,25 +1,7 @@
-// The plain version of an operator, and numbers to try it on.
-import random
+// The plain version of an operator.
 import ./moves { Arrangement, Move }
 import ./plain
 import ./space { Space }
-
-// Weights and amplitudes are small whole numbers, so sums are exact in any order. A move and its
-// reverse get unrelated weights, and so do two ways of writing one move.
-pub fn scrambled_weight(move: Move, seed: u64) -> F64 {
-  var hash = seed
-  for hop in plain.hops_of(move) {
-    hash = (hash +% u64(1 + Int(hop.spin) + 2 * hop.from + 128 * hop.to)) *% 0x9e37_79b9_7f4a_7c15
-    hash ^= hash >> 32
-  }
-
-  F64(Int(hash % 201) - 100)
-}
-
-pub fn scrambled_vector(size: Size) -> List<F64> {
-  var rng = random.new(size)
-  List.filled_by(size, _ => F64(rng.below(2001) - 1000))
-}
 
 // Sends each amplitude along each of the plain version's moves, and visits the index that it
 // reaches and what it adds there.

@@ -1,6 +1,6 @@
 // A made-up tile of any size, and what it does to a block, worked out a number at a time.
 import random
-import ./plain_operator { scrambled_vector }
+import ./samples { scrambled_vector }
 import ./tiles { Member }
 
 // Its block has one more row, which isn't in the tile.

@@ -1,10 +1,8 @@
 // The sizes here come from the kernels' own constants, so each kernel is reached if those change.
-import ./moves { Arrangement }
 import ./place_tables { Place, Table }
-import ./plain_operator { scrambled_vector }
 import ./plain_tile { PlainTile }
 import ./same_spin_weights { Particles }
-import ./symmetry { Orbitals }
+import ./samples { scrambled_vector, space_of }
 import ./tiles { max_height }
 
 // The kernels only ask how many places there are.
@@ -66,9 +64,9 @@ test "a listed tile of each height adds to the columns of any number of rows" {
 test "each core of a block's words is visited once, with the label that completes it" {
   labels: [Label; 12] =
     each([0, 1, 2, 3, 0, 1, 2, 3, 0, 1, 2, 3], [1, 2, 0, 4, 8, 0, 16, 32, 0, 64, 128, 0])
-  (orbitals, has_doubles) = (Orbitals.labeled(labels), each(false, true))
-  member = Arrangement { up: each(0b1, 0b101, 0b1101_1111, 0b1111_1111_0010), down: 0 }
-  space = Space.new(orbitals, member.up.count_ones(), 0, orbitals.label_of(member))
+  has_doubles = each(false, true)
+  space = space_of(labels, each(0b1, 0b101, 0b1101_1111, 0b1111_1111_0010), 0)
+  orbitals = space.ranking.orbitals
   weighed = Particles.new(space, :up).weigh(0, move => F64(Int(has_doubles or move is :single(_))))
   weights = weighed.tiled else panic("some moves have weights")
 

@@ -1,5 +1,5 @@
-import ./plain_operator { scrambled_vector }
 import ./plain_tile { PlainTile }
+import ./samples { scrambled_vector }
 
 test "a tile of each height adds to the first vectors of a panel, and leaves the others alone" {
   (size, depth) = (each(1..=3 * max_height), each(1..=max_depth))

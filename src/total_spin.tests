@@ -1,7 +1,7 @@
 import math
 import ./plain { down, up }
-import ./plain_density { amplitudes_of, plain_density, space_of, without_labels }
-import ./plain_operator { scrambled_vector }
+import ./plain_density { amplitudes_of, plain_density }
+import ./samples { scrambled_vector, space_of, without_labels }
 import ./symmetry { Orbitals }
 
 fn two_in_two() -> Space { Space.new(Orbitals.unlabeled(2), 1, 1) }
