@@ -275,34 +275,47 @@ fn fractional_weight(move: Move, seed: u64) -> F64 {
 fn expect_rounded_result(space: Space, weight: fn(Move) -> F64) {
   var rng = random.new(space.size)
   input = List.filled_by(space.size, _ => (rng.float() - 0.5) * (10.0).powi(rng.below(41) - 20))
-  expect count_rounded_items(space, input, weight) == space.size
+  comparison = Comparison.new(space, input, weight)
+  comparison.expect_within_rounding()
+  expect comparison.count_that_may_overflow() == 0
 }
 
-// Each item may be off by a little of the terms that were added up for it, and by nothing else. It
-// may overflow only if the sizes of its weights or its terms do. Returns how many items may not.
-fn count_rounded_items(space: Space, input: [F64], weight: fn(Move) -> F64) -> Size {
-  var sums = List.filled(space.size, 0.0), sizes = List.filled(space.size, 0.0)
+// What the plain version adds up for one item of the output.
+data PlainItem { sum: F64 = 0.0, term_sizes: F64 = 0.0, weight_sizes: F64 = 0.0 }
+
+fn PlainItem.may_overflow(self) -> Bool { not max(@term_sizes, @weight_sizes).is_finite() }
+
+// The plain version's items, beside each method's output.
+type Comparison { items: List<PlainItem>, outputs: List<List<F64>> }
+
+fn Comparison.new(space: Space, input: [F64], weight: fn(Move) -> F64) -> Comparison {
+  var items = List.filled(space.size, PlainItem {})
   each_plain_term(space, input, true, weight, (target, term) => {
-    sums[target] += term
-    sizes[target] += term.abs()
+    items[target].sum += term
+    items[target].term_sizes += term.abs()
   })
 
-  var weight_sizes = List.filled(space.size, 0.0)
   each_plain_term(space, List.filled(space.size, 1.0), true, weight, (target, term) => {
-    weight_sizes[target] += term.abs()
+    items[target].weight_sizes += term.abs()
   })
 
-  finite =
-    List.filled_by(space.size, at => at).filter(at => max(sizes[at], weight_sizes[at]).is_finite())
-  for methods in all_methods(space) {
-    output = applied(Operator.using(methods, space, weight), input)
-    for at in finite {
-      expect (output[at] - sums[at]).abs() <= 16.0 * F64.epsilon() * sizes[at]
+  outputs =
+    all_methods(space).map(methods => applied(Operator.using(methods, space, weight), input))
+  Comparison { items, outputs }
+}
+
+// Unless it may overflow, each item may be off by a little of the terms that were added up for it,
+// and by nothing else.
+fn Comparison.expect_within_rounding(self) {
+  for output in @outputs {
+    for at, item in @items {
+      if item.may_overflow() { continue }
+      expect (output[at] - item.sum).abs() <= 16.0 * F64.epsilon() * item.term_sizes
     }
   }
-
-  finite.size
 }
+
+fn Comparison.count_that_may_overflow(self) -> Size { @items.count(item => item.may_overflow()) }
 
 test "with fractional weights, every method is within rounding of the plain version" {
   space = any_filling(each([0, 0, 0, 0, 0, 0, 0], [0, 1, 2, 0, 1, 0, 5]))
@@ -524,22 +537,25 @@ test "weights near the largest float overflow only the items that they add up in
   hop = Hop { spin: Spin.all[rng.below(2)], from: rng.below(size), to: rng.below(size) }
   (shares_hop, share) = each((true, 64 + rng.below(192)), (false, 1 + rng.below(16)))
   input = List.filled_by(space.size, _ => F64(rng.below(3) - 1) * rng.float())
-  _ = count_rounded_items(space, input, move => {
+  comparison = Comparison.new(space, input, move => {
     is_huge = is_picked(move, u8(share), ~salt) and (not shares_hop or plain.hops_of(move).has(hop))
     fractional_weight(move, salt) * if is_huge { F64.max_value() } else { 1.0 }
   })
+
+  comparison.expect_within_rounding()
 }
 
 test "a hop whose stays of the other spin overflow spoils only the items that it leads to" {
   (orbital_count, ups, downs) = each((6, 3, 3), (7, 2, 3), (9, 9, 4))
   space = Space.new(Orbitals.unlabeled(orbital_count), ups, downs)
   hop = Hop { spin: :down, from: each(0, 4), to: each(0, 5) }
-  finite = count_rounded_items(space, List.filled(space.size, 1.0), move => match move {
+  comparison = Comparison.new(space, List.filled(space.size, 1.0), move => match move {
     :double(stay, other) if stay.spin is :up and stay.is_stay() and other == hop => 1e308
     else => 1.0
   })
 
-  expect 0 < finite < space.size
+  comparison.expect_within_rounding()
+  expect 0 < comparison.count_that_may_overflow() < space.size
 }
 
 test "amplitudes near the largest float overflow only the items that they add up in" (seed: Int) {
@@ -552,9 +568,11 @@ test "amplitudes near the largest float overflow only the items that they add up
   }
 
   zero_share = u8(rng.below(256))
-  _ = count_rounded_items(space, input, move => {
+  comparison = Comparison.new(space, input, move => {
     if is_picked(move, zero_share, ~salt) { 0.0 } else { fractional_weight(move, salt) }
   })
+
+  comparison.expect_within_rounding()
 }
 
 // With 64 electrons, a single is counted 63 times. With 5 holes, the stays in the other 4 are added
