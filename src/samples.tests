@@ -43,6 +43,17 @@ pub fn scrambled_weight(move: Move, seed: u64) -> F64 {
   F64(Int(hash % 201) - 100)
 }
 
+// It has either sign, a size from 0.5 to 1, and digits all the way down.
+pub fn fractional_weight(move: Move, seed: u64) -> F64 {
+  whole = scrambled_weight(move, seed)
+  (0.75 + 0.25 * (whole + 0.1).sin()) * if whole < 0.0 { -1.0 } else { 1.0 }
+}
+
+// About this many of every 256 moves are picked.
+pub fn is_picked(move: Move, share: u8, seed: u64) -> Bool {
+  (scrambled_weight(move, seed) + 100.0) / 201.0 < F64(share) / 256.0
+}
+
 pub fn scrambled_vector(size: Size) -> List<F64> {
   var rng = random.new(size)
   List.filled_by(size, _ => F64(rng.below(2001) - 1000))
