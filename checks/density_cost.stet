@@ -1,11 +1,9 @@
-// Checks what densities and spin cost beside applying an operator, on two large spaces. It uses
-// this thread's CPU clock, so run it on one core.
-import cores
+// Checks what densities and spin cost beside applying an operator, on two large spaces. Run it
+// on one core.
 import electrons { Densities, Label, Operator, Orbitals, SingleDensities, Space, spin_squared }
-import unix { Process }
+import ./timing { seconds_of }
 
 fn main() {
-  if cores.count() != 1 { panic("set STET_CORES to 1") }
   check(Space.new(Orbitals.unlabeled(14), 7, 7))
   check(Space.new(Orbitals.labeled(List.filled_by(16, orbital => Label(orbital % 8))), 8, 8))
 }
@@ -25,10 +23,4 @@ fn check(space: Space) {
 fn expect_within(name: Str, limit: F64, ratio: F64) {
   Console.print("{name} took {ratio.to_fixed(2)} times as long as apply")
   if ratio > limit { panic("that's too slow") }
-}
-
-fn seconds_of<E>(work: fn() fails E) -> F64 fails E {
-  start = Process.read_clock(:thread)
-  work()
-  F64(Process.read_clock(:thread) - start) / 1e9
 }

@@ -1,11 +1,10 @@
 // few_doubles quick | few_doubles large
 //
 // Checks that a chain with a few weighted doubles takes at most three times as long to apply as its
-// hops between neighbors do alone. It uses this thread's CPU clock, so run it on one core.
-import cores
+// hops between neighbors do alone. Run it on one core.
 import electrons { Hop, Move, Operator, Orbitals, Space, Spin }
 import random
-import unix { Process }
+import ./timing { seconds_of }
 
 const max_slowdown = 3.0
 const drawn_count = 27
@@ -14,7 +13,6 @@ const drawn_count = 27
 data Run { first_item: F64, sum: F64, seconds: F64 }
 
 fn main() {
-  if cores.count() != 1 { panic("set STET_CORES to 1") }
   match Env.args().first()?.text() else "" {
     "quick" => {
       for spin in Spin.all {
@@ -97,9 +95,7 @@ fn run_chain(space: Space, doubles: [Move]) -> Run {
 
   input = List.filled(space.size, 1.0)
   var output = List.filled(space.size, F64.nan())
-  start = Process.read_clock(:thread)
-  operator.apply(input, edit output)
-  seconds = F64(Process.read_clock(:thread) - start) / 1e9
+  seconds = seconds_of(() => operator.apply(input, edit output))
   Run { first_item: output[0], sum: output.sum(), seconds }
 }
 

@@ -1,15 +1,13 @@
 // time operator | time densities
 //
 // Checks that making and applying an operator, or working out densities and spin, is never far
-// slower than following each move by itself, whatever the labels are. Both are timed on this
-// thread's CPU clock, so run it on one core. Then it doesn't matter how fast or how busy the
-// machine is.
-import cores
+// slower than following each move by itself, whatever the labels are. Both are timed here, so it
+// doesn't matter how fast the machine is. Run it on one core.
 import electrons {
   Arrangement, Densities, Label, Operator, Orbitals, Space, SpaceError, spin_squared,
 }
 import random { Rng }
-import unix { Process }
+import ./timing { seconds_of }
 
 const drawn_spaces = 300
 const max_drawn_size = 100_000
@@ -26,7 +24,6 @@ type Work = operator | densities
 data Trial { work: Work, allowance: F64 }
 
 fn main() {
-  if cores.count() != 1 { panic("set STET_CORES to 1") }
   work = Work.from_name(Env.args().first()?.text() else "") else panic("say operator or densities")
 
   // However small a space is, it takes a table of weights or densities. This allows for that.
@@ -163,10 +160,4 @@ fn seconds_by_moves(orbitals: Orbitals, space: Space) -> F64 {
       })
     }
   })
-}
-
-fn seconds_of(work: fn()) -> F64 {
-  start = Process.read_clock(:thread)
-  work()
-  F64(Process.read_clock(:thread) - start) / 1e9
 }

@@ -7,12 +7,4 @@ trap 'rm -rf "$work"' EXIT
 
 stet build checks/large.stet -o "$work/large" "$@"
 "$work/large" check
-
-# The first line shows that the run really had that many cores, and the rest must be the same.
-for cores in 1 2 3 7; do
-  STET_CORES=$cores "$work/large" bits > "$work/printed"
-  test "$(head -n 1 "$work/printed")" = "$cores cores"
-  tail -n +2 "$work/printed" > "$work/bits-$cores"
-  test -s "$work/bits-$cores"
-  diff "$work/bits-1" "$work/bits-$cores"
-done
+checks/same_bits.sh "$work/large" bits 2 3 7
