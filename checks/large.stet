@@ -10,15 +10,33 @@ import math
 import parallel
 import random
 import /src/kernels { Methods }
+import /src/same_spin_weights { pairs_among }
 
 part large_densities
 
-// Whole numbers are small, so that nothing is rounded and the answers are exact. Sparse ones are
-// fractions too, but only the 36 doubles of each spin among four of the orbitals have a weight.
-type Numbers = whole | fractional | sparse
+// Whole numbers are small, so that nothing is rounded and the answers are exact.
+type Numbers = whole | fractional
 
-// With sparse numbers, only one in this many items is checked, which keeps the script short.
+// If it's sparse, a double of one spin has a weight only if it keeps to `sparse_orbitals`.
+data Weighting { numbers: Numbers, is_sparse: Bool = false }
+
+const weightings = [
+  Weighting { numbers: :whole },
+  Weighting { numbers: :fractional },
+  Weighting { numbers: :fractional, is_sparse: true },
+]
+
+const sparse_orbitals = [1, 3, 9, 11]
+
+// A double goes from any pair of those orbitals to any pair.
+const sparse_double_count = pairs_among(sparse_orbitals.size).pow(2)
+
+// With a sparse weighting, only one in this many items is checked, which keeps the script short.
 const sparse_step = 23
+
+// Each unit of effort draws this many spaces, and lets each have this many more arrangements.
+const drawn_spaces = 60
+const max_drawn_size = 50_000
 
 // An item of the output, and the sum of the sizes of its terms.
 data Sum { value: F64 = 0.0, size: F64 = 0.0 }
@@ -71,19 +89,29 @@ fn Shape.space(self) -> Space {
   Space.new(@orbitals(), @up, @down, label: Label(@label_count - 1))
 }
 
+// The ways of applying an operator that the shapes have to reach.
+type Method = general | general_swapped | tall | tall_swapped | in_place | listed | sparse
+
+fn Shape.reaches(self, method: Method) -> Bool {
+  methods = Methods.fastest(@space())
+  match method {
+    :general => not methods.is_tall and not methods.swaps_spins
+    :general_swapped => not methods.is_tall and methods.swaps_spins
+    :tall => methods.is_tall and not methods.swaps_spins
+    :tall_swapped => methods.is_tall and methods.swaps_spins
+    :in_place => methods.listing_limit == 0
+    :listed => methods.listing_limit >= max(@up, @down).pow(2)
+    :sparse => methods.sparse_limits.all(limit => limit >= sparse_double_count)
+  }
+}
+
 // If this fails after a threshold has moved, add a shape that's past the new one.
 fn expect_each_method() {
-  var reached = Set<Text>()
-  for shape in shapes {
-    methods = Methods.fastest(shape.space())
-    side = if methods.swaps_spins { "swapped" } else { "as given" }
-    reached.add("{if methods.is_tall { "tall" } else { "general" }}, {side}")
-    if methods.listing_limit == 0 { reached.add("in place") }
-    if methods.listing_limit >= max(shape.up, shape.down).pow(2) { reached.add("listed") }
-    if methods.sparse_limits.all(limit => limit >= 36) { reached.add("sparse") }
+  for method in Method.all {
+    if not shapes.any(shape => shape.reaches(method)) {
+      stop("no shape reaches the method {method.name}")
+    }
   }
-
-  if reached.size != 7 { stop("the shapes reach only {reached.keys()}") }
 }
 
 fn each_space(effort: Int, visit: fn(Orbitals, Space)) {
@@ -91,7 +119,7 @@ fn each_space(effort: Int, visit: fn(Orbitals, Space)) {
 
   // The operator chooses its methods by a space's shape, so these have all kinds of shapes.
   var rng = random.new(2), checked = 0
-  while checked < 60 * effort {
+  while checked < drawn_spaces * effort {
     label_count = 1 << rng.below(4)
     labels = List.filled_by(
       4 + rng.below(17),
@@ -104,14 +132,14 @@ fn each_space(effort: Int, visit: fn(Orbitals, Space)) {
       rng.below(labels.size + 1),
       Label(rng.below(label_count)),
     )
-    if not 1 <= space.size <= 50_000 * effort { continue }
+    if not 1 <= space.size <= max_drawn_size * effort { continue }
     visit(orbitals, space)
     checked += 1
   }
 }
 
 fn hash_of_output(space: Space) -> u64 {
-  hash_of(Numbers.all.flat_map(numbers => applied(space, numbers, has_stays: true)))
+  hash_of(weightings.flat_map(weighting => applied(space, weighting, has_stays: true)))
 }
 
 fn hash_of(items: [F64]) -> u64 {
@@ -124,15 +152,15 @@ fn hash_of(items: [F64]) -> u64 {
   hash
 }
 
-fn applied(space: Space, numbers: Numbers, has_stays: Bool) -> List<F64> {
+fn applied(space: Space, weighting: Weighting, has_stays: Bool) -> List<F64> {
   weighted = if has_stays {
-    Operator.with_stays(space, move => numbers.weight_of(move))
+    Operator.with_stays(space, move => weighting.weight_of(move))
   } else {
-    Operator.new(space, move => numbers.weight_of(move))
+    Operator.new(space, move => weighting.weight_of(move))
   }
 
   var output = List.filled(space.size, 0.0 / 0.0)
-  weighted.apply(numbers.vector(space.size), edit output) catch _ {
+  weighted.apply(weighting.numbers.vector(space.size), edit output) catch _ {
     panic("the vectors have the space's size")
   }
 
@@ -140,16 +168,16 @@ fn applied(space: Space, numbers: Numbers, has_stays: Bool) -> List<F64> {
 }
 
 fn check(orbitals: Orbitals, space: Space) {
-  for numbers in Numbers.all {
-    input = numbers.vector(space.size)
-    step = if numbers is :sparse { sparse_step } else { 1 }
+  for weighting in weightings {
+    input = weighting.numbers.vector(space.size)
+    step = if weighting.is_sparse { sparse_step } else { 1 }
     expected = parallel.filled_by(space.size.ceil_div(step), at => {
-      sums_by_moves(orbitals, space, numbers, input, at * step)
+      sums_by_moves(orbitals, space, weighting, input, at * step)
     })
 
-    rounding = if numbers is :whole { 0.0 } else { 16.0 * F64.epsilon() }
+    rounding = if weighting.numbers is :whole { 0.0 } else { 16.0 * F64.epsilon() }
     for has_stays in [false, true] {
-      output = applied(space, numbers, has_stays)
+      output = applied(space, weighting, has_stays)
       for index in 0..space.size by step {
         (item, sum) = (output[index], expected[index / step][Int(has_stays)])
         if not (item - sum.value).abs() <= rounding * sum.size {
@@ -165,7 +193,7 @@ fn check(orbitals: Orbitals, space: Space) {
 fn sums_by_moves(
   orbitals: Orbitals,
   space: Space,
-  numbers: Numbers,
+  weighting: Weighting,
   input: [F64],
   index: Int,
 ) -> [Sum; 2] {
@@ -179,15 +207,15 @@ fn sums_by_moves(
   }
 
   for at, stay in stays {
-    staying.add(numbers.weight_of(:single(stay)) * input[index])
-    staying.add_beside(numbers, stay, stays[at + 1..], input[index])
+    staying.add(weighting.weight_of(:single(stay)) * input[index])
+    staying.add_beside(weighting, stay, stays[at + 1..], input[index])
   }
 
   orbitals.each_move(target, (move, end) => {
     source = space.index_of(end.arrangement) else panic("a move left the space")
     amplitude = end.sign.factor() * input[source]
-    moving.add(numbers.weight_of(move.reversed()) * amplitude)
-    if move.reversed() is :single(hop) { staying.add_beside(numbers, hop, stays, amplitude) }
+    moving.add(weighting.weight_of(move.reversed()) * amplitude)
+    if move.reversed() is :single(hop) { staying.add_beside(weighting, hop, stays, amplitude) }
   })
 
   [moving, Sum { value: moving.value + staying.value, size: moving.size + staying.size }]
@@ -199,12 +227,13 @@ inline fn Sum.add(edit self, term: F64) {
 }
 
 // Adds a term for a hop's double with each other electron's stay.
-fn Sum.add_beside(edit self, numbers: Numbers, hop: Hop, stays: [Hop], amplitude: F64) {
+fn Sum.add_beside(edit self, weighting: Weighting, hop: Hop, stays: [Hop], amplitude: F64) {
   for stay in stays {
     if stay.spin == hop.spin and stay.to == hop.to { continue }
     is_first = (Int(hop.spin), hop.from) < (Int(stay.spin), stay.from)
     @add(
-      numbers.weight_of(if is_first { :double(hop, stay) } else { :double(stay, hop) }) * amplitude
+      weighting.weight_of(if is_first { :double(hop, stay) } else { :double(stay, hop) })
+        * amplitude
     )
   }
 }
@@ -218,11 +247,15 @@ fn Numbers.vector(self, size: Size) -> List<F64> {
   })
 }
 
-inline fn Numbers.weight_of(self, move: Move) -> F64 {
-  if self is :sparse and move is :double(a, b) and a.spin == b.spin {
-    if not [a.from, a.to, b.from, b.to].all(orbital => orbital is 1 | 3 | 9 | 11) { return 0.0 }
+inline fn Weighting.weight_of(self, move: Move) -> F64 {
+  if @is_sparse and move is :double(a, b) and a.spin == b.spin {
+    if not [a.from, a.to, b.from, b.to].all(orbital => sparse_orbitals.has(orbital)) { return 0.0 }
   }
 
+  @numbers.weight_of(move)
+}
+
+inline fn Numbers.weight_of(self, move: Move) -> F64 {
   whole = match move {
     :single(hop) => F64(code_of(hop) % 101 - 50)
     :double(first, second) => F64(code_of(first) * (code_of(second) + 7) % 211 - 105)

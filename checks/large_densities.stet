@@ -27,7 +27,7 @@ fn check_against_operator(space: Space, ket: [F64]) {
     0.0
   })
 
-  product = math.dot(bra, applied(space, :whole, has_stays: true))
+  product = math.dot(bra, applied(space, Weighting { numbers: :whole }, has_stays: true))
   if total != product {
     stop("for {name_of(space)}, the densities give {total}, not {product}")
   }
